@@ -1,0 +1,19 @@
+# Notes
+
+## Open questions about the spec
+- **Is the remainder spread out?** "The rounding remainder goes to the largest raw entries first" is read as one millionth each, going down from the largest, and not as all of it to one entry. A "raw entry" is a class's value from its map, before renormalizing.
+- **What if every map gives 0?** The classes are then treated as equal, so three get 333,334, 333,333 and 333,333.
+- **Can a sample have a weight?** The spec speaks of total weight, but uploads only scores and labels. So each sample weighs 1.
+- **What does a score between two fitted scores get?** A map is a staircase, with no interpolation: a score gets the value of the nearest fitted score at or below it, or the lowest value if there's none.
+- **Who starts a refit?** An upload does, unless it says not to. A team can also ask for one.
+- **Which samples does the reliability table describe?** Those that the fit was made from, so it's kinder than held-out data would be.
+- **Is a team one account?** Yes. Its people share the login, and its pipelines have API keys.
+
+## Rules that must always hold
+1. A higher score never gets a lower value from a class's map, and tied scores get the same value.
+2. A fit counts each of our samples exactly once: pooling keeps the total weight and the total positives.
+3. Our probabilities are each 0 to 1,000,000, and add up to exactly 1,000,000. The rounding remainder goes to the largest raw entries first, and on a tie to the lower class index.
+4. The same samples always give us the same probabilities, however they were ordered or batched.
+5. No other team can see or change our data.
+6. A batch that was accepted is never lost, and a refit that was accepted always happens, even after a crash.
+7. Another team's huge refit doesn't hold up our small one.
