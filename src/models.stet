@@ -1,0 +1,28 @@
+// The routes for a team's models.
+import json { Json }
+import server/http { Created, Reply, Request, Response, SignedIn }
+import server/verbs { Verbs }
+import ./access
+import ./model { ClassCount, Model, ModelName }
+import ./state { database }
+
+pub fn add_routes(edit router: http.Router<Text>) { router.write("POST /models", create) }
+
+// Responses have their own type, so that a field added to the stored Model isn't sent by accident.
+data ModelView is Json { id: Text, name: Text, classes: Int }
+
+fn view(id: Str, model: Model) -> ModelView {
+  ModelView { id, name: model.name, classes: model.class_count }
+}
+
+data NewModel is Json { name: ModelName, classes: ClassCount }
+
+fn create(caller: SignedIn<Text>, request: Request, new: NewModel) -> Response {
+  database.write(request, caller, (state, tx) => {
+    viewer = access.writer_for(tx)
+    id = tx.new_id()
+    model = Model { name: new.name, class_count: new.classes }
+    state.models.insert(viewer.key(id), viewer.own(model))
+    Created(view(id, model)).respond()
+  })
+}

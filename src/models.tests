@@ -1,0 +1,14 @@
+import server/scenarios
+import ./scenes { sign_up, with_server }
+
+test "a model has a name, and 2 to 1,000 classes" with scenarios {
+  with_server(() => {
+    ann = sign_up("ann")
+    created = ann.post("/models", `{"name":"pets","classes":2}`)
+    expect created.status() == 201 and created.int_at("classes") == 2
+    expect ann.post("/models", `{"name":"big","classes":1000}`).status() == 201
+    expect ann.post("/models", `{"name":"big","classes":1001}`).status() == 400
+    expect ann.post("/models", `{"name":"one","classes":1}`).status() == 400
+    expect ann.post("/models", `{"name":"","classes":2}`).status() == 400
+  })
+}

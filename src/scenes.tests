@@ -1,0 +1,23 @@
+// Steps that the scenario tests share. They run the real server on a simulated network, disk and
+// clock.
+import json
+import server/scenarios { TestClient, anonymous, as_user }
+import ./main
+
+pub fn with_server(scene: fn()) { scenarios.run(main.main, scene) }
+
+pub fn sign_up(name: Str) -> TestClient {
+  as_user(name).with_login(anonymous().post("/join", "name={name}&password={name}+password", :form))
+}
+
+pub fn log_in(name: Str) -> TestClient {
+  as_user(name)
+    .with_login(anonymous().post("/login", "name={name}&password={name}+password", :form))
+}
+
+// Returns the new model's path.
+pub fn create_model(team: TestClient, classes: Int, name: Str = "pets") -> Text {
+  created = team.post("/models", json.object().put("name", name).put("classes", classes).finish())
+  expect created.status() == 201
+  "/models/{created.text_at("id")}"
+}

@@ -1,0 +1,38 @@
+// These tests break each rule in `State.rules` on purpose. The routes never do, so nothing else
+// would notice if a rule were weakened or removed.
+
+const pets = Model { name: "pets", class_count: 2 }
+
+// Returns whether the rules let `team` make this edit, starting from a State in which Ann has one
+// model.
+fn is_allowed(team: Str, make_edit: fn(edit State)) -> Bool {
+  var before = State {}
+  add_model(edit before, "ann", "0")
+  var after = copy before, tx = saved_state.fake_tx(team, Moment.epoch())
+  make_edit(edit after)
+  saved_state.run_rules(before, after, edit tx)
+  tx.broken_rule is none
+}
+
+fn add_model(edit state: State, team: Str, id: Str) {
+  state.models.put((team, id), Private(team, pets))
+}
+
+test "a team can change only its own models" {
+  expect is_allowed("ann", state => state.models.remove(("ann", "0")))
+  expect not is_allowed("bo", state => state.models.remove(("ann", "0")))
+  expect not is_allowed("bo", state => add_model(edit state, "ann", "1"))
+  expect not is_allowed("bo", state => state.models.insert(("bo", "1"), Private("ann", pets)))
+}
+
+test "a team has at most 100 models" {
+  expect is_allowed("ann", state => for i in 1..100 { add_model(edit state, "ann", "{i}") })
+  expect not is_allowed("ann", state => for i in 1..101 { add_model(edit state, "ann", "{i}") })
+}
+
+test "a removed team's data is deleted, and nobody else's is" {
+  var state = State {}, tx = saved_state.fake_tx("ann", Moment.epoch())
+  for team in ["ann", "bo"] { add_model(edit state, team, "0") }
+  state.remove_team(edit tx, "ann")
+  expect state.models.all().keys() == [("bo", "0")]
+}
