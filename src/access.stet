@@ -1,10 +1,20 @@
 // Who may see what. A team may do anything with its own rows, and other modules can look inside a
 // row only through these functions.
+import error
+import server/http
 import server/private_rows { Private, Reader }
 import server/saved_state { Tx }
+import ./model { Model }
+import ./state { State }
 
 // The team that a request or a change acts for.
 pub check Viewer { reader: Reader }
+
+pub fn viewer_for(caller: http.SignedIn<Text>) -> Viewer {
+  claim result.reader.owner == caller.id
+
+  Viewer { reader: private_rows.read_as(caller.id) }
+}
 
 // Who a change is for, which a handler can't set.
 pub fn writer_for(tx: Tx) -> Viewer {
@@ -20,3 +30,16 @@ pub fn Viewer.key(self, id: Str) -> (Text, Text) { (@team(), id) }
 
 // Marks a row as the team's, to be stored.
 pub fn Viewer.own<T>(self, take row: T) -> Private<T> { Private(@team(), row) }
+
+// Looks inside a row that was found under the team's key.
+pub fn Viewer.open<T>(self, stored: Private<T>) -> read T {
+  from stored
+  claim stored.owner == @reader.owner
+
+  stored.read(@reader) else panic("a row belongs to the team in its key")
+}
+
+// Another team's model gets 404, as if it didn't exist.
+pub fn Viewer.model(self, state: State, id: Str) -> Model {
+  copy @open(error.found(state.models.get(@key(id))))
+}

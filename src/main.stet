@@ -20,7 +20,7 @@ import ./state { database }
 
 // A stored row can only be opened for the team that owns it. That takes this claim and those in
 // access.stet. It trusts sign-in, and doesn't follow what's been read.
-claim never uses private_rows.read_as except [access.writer_for]
+claim never uses private_rows.read_as except [access.viewer_for, access.writer_for]
 
 fn add_routes(edit router: http.Router<Text>) {
   accounts.add_routes(edit router)

@@ -2,6 +2,7 @@
 import server/access_test { Customer }
 import server/request_search
 import server/scenarios { anonymous, day, wait }
+import server/two_worlds
 import ./scenes { create_model, log_in, sign_up, with_server }
 
 fn set_up_team(name: Str) -> Customer {
@@ -18,6 +19,17 @@ test "each route keeps teams apart" with scenarios {
 // This fails if a generated request breaks a rule in state.stet, causes a panic or gets a 500.
 test "no sequence of requests breaks a rule" (seed: request_search.Seed) with scenarios {
   request_search.run(with_server, seed, set_up_team)
+}
+
+test "nobody else can tell that Ann has a model" with scenarios {
+  two_worlds.run(with_server, worlds => {
+    (ann, bo) = (set_up_team("ann").people[0], set_up_team("bo").people[0])
+    _ = worlds.secretly(
+      owner: ann,
+      outsiders: [bo, anonymous()],
+      () => ann.post("/models", `{"name":"fraud","classes":2}`),
+    )
+  })
 }
 
 test "an old session needs the password to delete the account" with scenarios {

@@ -6,7 +6,11 @@ import ./access
 import ./model { ClassCount, Model, ModelName }
 import ./state { database }
 
-pub fn add_routes(edit router: http.Router<Text>) { router.write("POST /models", create) }
+pub fn add_routes(edit router: http.Router<Text>) {
+  router.write("POST /models", create)
+  router.read("GET /models", list)
+  router.read("GET /models/:id", show)
+}
 
 // Responses have their own type, so that a field added to the stored Model isn't sent by accident.
 data ModelView is Json { id: Text, name: Text, classes: Int }
@@ -25,4 +29,18 @@ fn create(caller: SignedIn<Text>, request: Request, new: NewModel) -> Response {
     state.models.insert(viewer.key(id), viewer.own(model))
     Created(view(id, model)).respond()
   })
+}
+
+data ModelList is Json { models: List<ModelView> }
+
+fn list(caller: SignedIn<Text>, request: Request) -> ModelList {
+  database.read(request, state => {
+    viewer = access.viewer_for(caller)
+    rows = state.models.all().under(viewer.team())
+    ModelList { models: rows.map(row => view(row.key().1, viewer.open(row.value()))) }
+  })
+}
+
+fn show(caller: SignedIn<Text>, request: Request, id: Str) -> ModelView {
+  database.read(request, state => view(id, access.viewer_for(caller).model(state, id)))
 }

@@ -1,5 +1,5 @@
 import server/scenarios
-import ./scenes { sign_up, with_server }
+import ./scenes { create_model, sign_up, with_server }
 
 test "a model has a name, and 2 to 1,000 classes" with scenarios {
   with_server(() => {
@@ -10,5 +10,16 @@ test "a model has a name, and 2 to 1,000 classes" with scenarios {
     expect ann.post("/models", `{"name":"big","classes":1001}`).status() == 400
     expect ann.post("/models", `{"name":"one","classes":1}`).status() == 400
     expect ann.post("/models", `{"name":"","classes":2}`).status() == 400
+  })
+}
+
+test "a team sees its own models, and no others" with scenarios {
+  with_server(() => {
+    (ann, bo) = (sign_up("ann"), sign_up("bo"))
+    model = create_model(ann, 3, "fraud")
+    expect ann.get(model).text_at("name") == "fraud"
+    expect ann.get("/models").json_at("models.0") == ann.get(model).body
+    expect bo.get(model).status() == 404
+    expect bo.get("/models").int_at("models.size") == 0
   })
 }
