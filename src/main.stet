@@ -15,6 +15,7 @@ import server/private_rows
 import server/saved_state
 import ./access
 import ./accounts
+import ./keys
 import ./models
 import ./state { database }
 
@@ -24,7 +25,13 @@ claim never uses private_rows.read_as except [access.viewer_for, access.writer_f
 
 fn add_routes(edit router: http.Router<Text>) {
   accounts.add_routes(edit router)
-  models.add_routes(edit router)
+  keys.add_routes(edit router)
+
+  // These take a session ("_") or an API key.
+  router.with(http.Options { caller_kinds: ["_", "key"] }, group => {
+    models.add_routes(edit group)
+  })
+
   router.health("/healthz", () => true)
 }
 

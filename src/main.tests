@@ -3,12 +3,15 @@ import server/access_test { Customer }
 import server/request_search
 import server/scenarios { anonymous, day, wait }
 import server/two_worlds
-import ./scenes { create_model, log_in, sign_up, with_server }
+import ./scenes { create_model, log_in, pipeline_of, sign_up, with_server }
 
 fn set_up_team(name: Str) -> Customer {
   (owner, spare) = (sign_up(name), log_in(name))
   _ = create_model(owner, 2, "{name}'s pets")
-  Customer { people: [owner], leavers: [(spare, spare.new_request("POST", "/logout", ""))] }
+  Customer {
+    people: [owner, pipeline_of(owner, name)],
+    leavers: [(spare, spare.new_request("POST", "/logout", ""))],
+  }
 }
 
 test "each route keeps teams apart" with scenarios {

@@ -15,6 +15,12 @@ pub fn log_in(name: Str) -> TestClient {
     .with_login(anonymous().post("/login", "name={name}&password={name}+password", :form))
 }
 
+// Makes an API key for the team, and returns a client that has only that.
+pub fn pipeline_of(team: TestClient, name: Str) -> TestClient {
+  key = team.post("/keys", "label={name}+pipeline&password={name}+password", :form).text_at("key")
+  as_user("{name}-pipeline").with_header("authorization", "Bearer {key}")
+}
+
 // Returns the new model's path.
 pub fn create_model(team: TestClient, classes: Int, name: Str = "pets") -> Text {
   created = team.post("/models", json.object().put("name", name).put("classes", classes).finish())
