@@ -13,8 +13,10 @@ import server/http
 import server/members
 import server/private_rows
 import server/saved_state
+import server/saved_state_disk
 import ./access
 import ./accounts
+import ./batches
 import ./keys
 import ./models
 import ./state { database }
@@ -30,6 +32,7 @@ fn add_routes(edit router: http.Router<Text>) {
   // These take a session ("_") or an API key.
   router.with(http.Options { caller_kinds: ["_", "key"] }, group => {
     models.add_routes(edit group)
+    group.with(http.Options { max_body: 8 << 20, cpu: 2s }, bulk => batches.add_routes(edit bulk))
   })
 
   router.health("/healthz", () => true)
@@ -53,7 +56,7 @@ fn main() {
 
   // Check the settings first, since opening the data may upgrade it, and that can't be undone.
   http_config.validate(host)
-  with saved_state.Store = database.open() {
+  with saved_state.Store = saved_state_disk.open(database) {
     cores.each(config.core_count(port), _ => {
       http.serve(
         host,

@@ -7,7 +7,8 @@ import ./scenes { create_model, log_in, pipeline_of, sign_up, with_server }
 
 fn set_up_team(name: Str) -> Customer {
   (owner, spare) = (sign_up(name), log_in(name))
-  _ = create_model(owner, 2, "{name}'s pets")
+  model = create_model(owner, 2, "{name}'s pets")
+  _ = owner.post("{model}/batches", `{"samples":[{"scores":[0.2,0.8],"label":1}]}`)
   Customer {
     people: [owner, pipeline_of(owner, name)],
     leavers: [(spare, spare.new_request("POST", "/logout", ""))],

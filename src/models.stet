@@ -13,10 +13,10 @@ pub fn add_routes(edit router: http.Router<Text>) {
 }
 
 // Responses have their own type, so that a field added to the stored Model isn't sent by accident.
-data ModelView is Json { id: Text, name: Text, classes: Int }
+data ModelView is Json { id: Text, name: Text, classes: Int, samples: Int }
 
 fn view(id: Str, model: Model) -> ModelView {
-  ModelView { id, name: model.name, classes: model.class_count }
+  ModelView { id, name: model.name, classes: model.class_count, samples: model.sample_count }
 }
 
 data NewModel is Json { name: ModelName, classes: ClassCount }

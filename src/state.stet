@@ -2,31 +2,45 @@
 import server/private_rows { Private }
 import server/saved_state { Tx }
 import server/store
-import ./model { Model }
+import ./model { Column, Model }
 
 // A team is one account, so a team's id is its member id. Every key begins with it.
 pub type State {
   // By team and model.
-  pub models: store.Table<(Text, Text), Private<Model>> = store.Table(),
+  pub models: store.Table<(Text, Text), Private<Model>, store.InMemory, ModelIndexes> =
+    store.Table(),
+
+  // By team, model, class and the number of the batch's first sample.
+  pub columns: store.Table<(Text, Text, Int, Int), Private<Column>, store.OnDisk> = store.Table(),
 }
 
 pub State is store.Tables
 
+pub data ModelIndexes { quota_used: store.Index<Text> }  // by team
+
+pub ModelIndexes is store.Indexes<(Text, Text), Private<Model>> {
+  fn add_keys(edit self, key: (Text, Text), stored: Private<Model>) {
+    @quota_used.add_amount(key.0, stored.read_for_index(@quota_used).quota_used)
+  }
+}
+
 pub const database = saved_state.Database<State>.new()
 
 const max_models_per_team = 100
+const max_scores_per_team = 100_000_000
 
 // Deletes a removed team's data. The library calls it as that team.
 pub fn State.remove_team(edit self, edit tx: Tx, _team: Str) {
-  State { models: _ } = self  // A new table won't compile until it's listed here.
+  State { models: _, columns: _ } = self  // A new table won't compile until it's listed here.
   _ = @models.remove_range(:under(tx.user_id))
+  _ = @columns.remove_range(:under(tx.user_id))
 }
 
 pub State is saved_state.Stored {
   keeps_members = true
 
   fn rules(before: State, after: State, edit tx: Tx) {
-    State { models } = after  // A new table won't compile until it's listed here.
+    State { models, columns } = after  // A new table won't compile until it's listed here.
 
     own_models = models.all_changes(before.models, ((team, _), _, row) => {
       team == tx.user_id and (row is none or row?.owner == team)
@@ -34,10 +48,26 @@ pub State is saved_state.Stored {
 
     tx.guard_rule("a team can change only its own models", own_models)
 
+    own_samples = columns.all_changes(
+      before.columns,
+      ((team, id, _, _), old_row, row) => match row {
+        some(added) => old_row is none and team == tx.user_id and added.owner == team
+        none => not models.has((team, id))
+      },
+    )
+
+    tx.guard_rule("only its team adds a sample, which lasts as long as its model", own_samples)
+
     tx.guard_rule(
       "a team has at most 100 models",
       models.count_under(tx.user_id) <= max_models_per_team,
       message: "You have too many models.",
+    )
+
+    tx.guard_rule(
+      "a team stores at most 100,000,000 scores",
+      models.sum_by(it => it.quota_used, tx.user_id) <= max_scores_per_team,
+      message: "You have stored too many scores. Delete a model to make room.",
     )
   }
 }

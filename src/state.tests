@@ -1,13 +1,16 @@
 // These tests break each rule in `State.rules` on purpose. The routes never do, so nothing else
 // would notice if a rule were weakened or removed.
 
+import ./pooling { Observation }
+
 const pets = Model { name: "pets", class_count: 2 }
 
 // Returns whether the rules let `team` make this edit, starting from a State in which Ann has one
-// model.
+// model with one column.
 fn is_allowed(team: Str, make_edit: fn(edit State)) -> Bool {
   var before = State {}
   add_model(edit before, "ann", "0")
+  add_column(edit before, "ann", 0)
   var after = copy before, tx = saved_state.fake_tx(team, Moment.epoch())
   make_edit(edit after)
   saved_state.run_rules(before, after, edit tx)
@@ -16,6 +19,10 @@ fn is_allowed(team: Str, make_edit: fn(edit State)) -> Bool {
 
 fn add_model(edit state: State, team: Str, id: Str) {
   state.models.put((team, id), Private(team, pets))
+}
+
+fn add_column(edit state: State, team: Str, first_sample: Int) {
+  state.columns.put((team, "0", 0, first_sample), Private(team, Column { observations: [] }))
 }
 
 test "a team can change only its own models" {
@@ -28,6 +35,27 @@ test "a team can change only its own models" {
 test "a team has at most 100 models" {
   expect is_allowed("ann", state => for i in 1..100 { add_model(edit state, "ann", "{i}") })
   expect not is_allowed("ann", state => for i in 1..101 { add_model(edit state, "ann", "{i}") })
+}
+
+test "only its team adds a sample, which lasts as long as its model" {
+  changed = Private("ann", Column { observations: [Observation { score: 1, is_positive: true }] })
+  expect is_allowed("ann", state => add_column(edit state, "ann", 1))
+  expect not is_allowed("bo", state => add_column(edit state, "ann", 1))
+  expect not is_allowed("ann", state => state.columns.put(("ann", "0", 0, 0), changed))
+  expect not is_allowed("ann", state => state.columns.remove(("ann", "0", 0, 0)))
+}
+
+test "a team stores at most 100,000,000 scores" {
+  half = Model { ..pets, quota_used: 50_000_000 }
+  for (extra, is_within) in [(0, true), (1, false)] {
+    expect is_within == is_allowed("ann", state => {
+      state.models.put(("ann", "0"), Private("ann", half))
+      state.models.put(("ann", "1"), Private("ann", Model {
+        ..half,
+        quota_used: 50_000_000 + extra,
+      }))
+    })
+  }
 }
 
 test "a removed team's data is deleted, and nobody else's is" {

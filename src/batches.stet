@@ -1,0 +1,59 @@
+// Uploading labeled batches.
+import error
+import json { Json }
+import server/http { Created, Reply, Request, Response, SignedIn }
+import server/verbs { Verbs }
+import ./access
+import ./model { Column }
+import ./pooling { Observation }
+import ./state { database }
+import ./vectors { Number }
+
+pub fn add_routes(edit router: http.Router<Text>) {
+  router.write("POST /models/:id/batches", upload)
+}
+
+// `label` is the index of the true class.
+data Sample is Json { scores: List<Number>, label: Int }
+type Samples = List<Sample> where not it.is_empty(), "can't be empty"
+data Batch is Json { samples: Samples }
+
+data Receipt is Json { added: Int, samples: Int }
+
+fn upload(caller: SignedIn<Text>, request: Request, id: Str, batch: Batch) -> Response {
+  // A model's classes never change, so this needn't keep other writers waiting.
+  class_count = access.viewer_for(caller).model(database.state(), id).class_count
+  columns = to_columns(batch.samples, class_count)
+
+  database.write(request, caller, (state, tx) => {
+    viewer = access.writer_for(tx)
+    var model = viewer.model(state, id)
+    for class, column in columns {
+      state.columns.insert((viewer.team(), id, class, model.sample_count), viewer.own(column))
+    }
+
+    model.add_batch(batch.samples.size)
+    state.models.put(viewer.key(id), viewer.own(model))
+    Created(Receipt { added: batch.samples.size, samples: model.sample_count }).respond()
+  })
+}
+
+// Checks the samples, and returns them as each class sees them against the rest.
+fn to_columns(samples: [Sample], class_count: Size) -> List<Column> {
+  vectors.check_count(samples.size, class_count)
+  var columns = List.filled(class_count, Column { observations: [] })
+  for at, sample in samples {
+    if not (0 <= sample.label < class_count) {
+      fail error.bad_request(
+        "the label of sample {at} must be 0 to {class_count - 1}",
+        code: "bad_label",
+      )
+    }
+
+    for class, score in vectors.read(sample.scores, at, class_count) {
+      columns[class].observations.push(Observation { score, is_positive: class == sample.label })
+    }
+  }
+
+  columns
+}
