@@ -17,6 +17,7 @@ import server/saved_state_disk
 import ./access
 import ./accounts
 import ./batches
+import ./cleanup
 import ./keys
 import ./models
 import ./state { database }
@@ -36,6 +37,7 @@ fn add_routes(edit router: http.Router<Text>) {
   })
 
   router.health("/healthz", () => true)
+  cleanup.start(edit router)
 }
 
 fn sign_in(request: http.SignInRequest) -> auth.SignIn<Text> {

@@ -10,6 +10,7 @@ pub fn add_routes(edit router: http.Router<Text>) {
   router.write("POST /models", create)
   router.read("GET /models", list)
   router.read("GET /models/:id", show)
+  router.write("DELETE /models/:id", delete)
 }
 
 // Responses have their own type, so that a field added to the stored Model isn't sent by accident.
@@ -43,4 +44,13 @@ fn list(caller: SignedIn<Text>, request: Request) -> ModelList {
 
 fn show(caller: SignedIn<Text>, request: Request, id: Str) -> ModelView {
   database.read(request, state => view(id, access.viewer_for(caller).model(state, id)))
+}
+
+fn delete(caller: SignedIn<Text>, request: Request, id: Str) -> Response {
+  database.write(request, caller, (state, tx) => {
+    viewer = access.writer_for(tx)
+    _ = viewer.model(state, id)  // This fails unless the team has such a model.
+    state.remove_model(viewer.key(id), tx.now)
+    http.empty(204)
+  })
 }

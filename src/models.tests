@@ -1,3 +1,4 @@
+import tasks
 import server/scenarios
 import ./scenes { create_model, sign_up, with_server }
 
@@ -21,5 +22,15 @@ test "a team sees its own models, and no others" with scenarios {
     expect ann.get("/models").json_at("models.0") == ann.get(model).body
     expect bo.get(model).status() == 404
     expect bo.get("/models").int_at("models.size") == 0
+  })
+}
+
+test "when two requests delete the same model, only one succeeds" with scenarios {
+  with_server(() => {
+    ann = sign_up("ann")
+    model = create_model(ann, 2)
+    statuses = simulate(only: [], () => tasks.map_index(2, _ => ann.delete(model).status()))
+    expect statuses.has(204) and statuses.has(404)
+    expect ann.get(model).status() == 404
   })
 }

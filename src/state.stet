@@ -12,6 +12,10 @@ pub type State {
 
   // By team, model, class and the number of the batch's first sample.
   pub columns: store.Table<(Text, Text, Int, Int), Private<Column>, store.OnDisk> = store.Table(),
+
+  // The deleted models that may still have columns, and when to remove some more.
+  pub deleted_models: store.Table<(Text, Text), Moment, store.InMemory, DeletedIndexes> =
+    store.Table(),
 }
 
 pub State is store.Tables
@@ -24,23 +28,36 @@ pub ModelIndexes is store.Indexes<(Text, Text), Private<Model>> {
   }
 }
 
+pub data DeletedIndexes { cleanup: store.Due }
+
+pub DeletedIndexes is store.Indexes<(Text, Text), Moment> {
+  fn add_keys(edit self, _key: (Text, Text), due: Moment) { @cleanup.add(due) }
+}
+
 pub const database = saved_state.Database<State>.new()
 
 const max_models_per_team = 100
 const max_scores_per_team = 100_000_000
 
+// The model is gone at once, and cleanup.stet removes its samples.
+pub fn State.remove_model(edit self, key: (Text, Text), now: Moment) {
+  // A new table won't compile until it's listed here.
+  State { models: _, columns: _, deleted_models: _ } = self
+  @models.remove(key)
+  @deleted_models.insert(key, now)
+}
+
 // Deletes a removed team's data. The library calls it as that team.
 pub fn State.remove_team(edit self, edit tx: Tx, _team: Str) {
-  State { models: _, columns: _ } = self  // A new table won't compile until it's listed here.
-  _ = @models.remove_range(:under(tx.user_id))
-  _ = @columns.remove_range(:under(tx.user_id))
+  for key in @models.all().under(tx.user_id).keys() { @remove_model(key, tx.now) }
 }
 
 pub State is saved_state.Stored {
   keeps_members = true
 
   fn rules(before: State, after: State, edit tx: Tx) {
-    State { models, columns } = after  // A new table won't compile until it's listed here.
+    // A new table won't compile until it's listed here.
+    State { models, columns, deleted_models: _ } = after
 
     own_models = models.all_changes(before.models, ((team, _), _, row) => {
       team == tx.user_id and (row is none or row?.owner == team)

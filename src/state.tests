@@ -63,4 +63,5 @@ test "a removed team's data is deleted, and nobody else's is" {
   for team in ["ann", "bo"] { add_model(edit state, team, "0") }
   state.remove_team(edit tx, "ann")
   expect state.models.all().keys() == [("bo", "0")]
+  expect state.deleted_models.all().keys() == [("ann", "0")]
 }
