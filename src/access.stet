@@ -2,9 +2,10 @@
 // row only through these functions.
 import error
 import server/http
+import server/jobs
 import server/private_rows { Private, Reader }
 import server/saved_state { Tx }
-import ./model { Model }
+import ./model { Model, Refit }
 import ./state { State }
 
 // The team that a request or a change acts for.
@@ -21,6 +22,13 @@ pub fn writer_for(tx: Tx) -> Viewer {
   claim result.reader.owner == tx.user_id
 
   Viewer { reader: private_rows.read_as(tx.user_id) }
+}
+
+// Only the library makes a Job, from one that was saved.
+pub fn fitter_for(job: jobs.Job<Refit>) -> Viewer {
+  claim result.reader.owner == job.value.team
+
+  Viewer { reader: private_rows.read_as(job.value.team) }
 }
 
 pub fn Viewer.team(self) -> Str { @reader.owner }

@@ -6,6 +6,7 @@ import server/verbs { Verbs }
 import ./access
 import ./model { Column }
 import ./pooling { Observation }
+import ./refits
 import ./state { database }
 import ./vectors { Number }
 
@@ -33,6 +34,7 @@ fn upload(caller: SignedIn<Text>, request: Request, id: Str, batch: Batch) -> Re
     }
 
     model.add_batch(batch.samples.size)
+    refits.request(edit tx, id, edit model)
     state.models.put(viewer.key(id), viewer.own(model))
     Created(Receipt { added: batch.samples.size, samples: model.sample_count }).respond()
   })

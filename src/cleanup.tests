@@ -23,7 +23,7 @@ test "a deleted model's samples are removed in steps, and no others are" {
 }
 
 fn is_all_gone() -> Bool {
-  ["models", "columns", "deleted_models"].all(name => disk_store_rows(name).is_empty())
+  ["models", "columns", "fits", "deleted_models"].all(name => disk_store_rows(name).is_empty())
 }
 
 test "cleanup follows a deleted model or account, even after a crash" with scenarios {

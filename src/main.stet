@@ -14,17 +14,24 @@ import server/members
 import server/private_rows
 import server/saved_state
 import server/saved_state_disk
+import server/work_queue
 import ./access
 import ./accounts
 import ./batches
 import ./cleanup
 import ./keys
 import ./models
+import ./refits
 import ./state { database }
+import ./workers { ClassPieces }
 
 // A stored row can only be opened for the team that owns it. That takes this claim and those in
 // access.stet. It trusts sign-in, and doesn't follow what's been read.
-claim never uses private_rows.read_as except [access.viewer_for, access.writer_for]
+claim never uses private_rows.read_as except [
+  access.viewer_for,
+  access.writer_for,
+  access.fitter_for,
+]
 
 fn add_routes(edit router: http.Router<Text>) {
   accounts.add_routes(edit router)
@@ -37,6 +44,8 @@ fn add_routes(edit router: http.Router<Text>) {
   })
 
   router.health("/healthz", () => true)
+  refits.start(edit router)
+  workers.start(edit router)
   cleanup.start(edit router)
 }
 
@@ -58,7 +67,8 @@ fn main() {
 
   // Check the settings first, since opening the data may upgrade it, and that can't be undone.
   http_config.validate(host)
-  with saved_state.Store = saved_state_disk.open(database) {
+  with saved_state.Store = saved_state_disk.open(database),
+      ClassPieces = work_queue.new(workers.max_waiting) {
     cores.each(config.core_count(port), _ => {
       http.serve(
         host,

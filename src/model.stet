@@ -1,6 +1,8 @@
 // A model stands for one of a team's classifiers. Its samples are numbered from 0 as they arrive,
 // and never change.
 import error
+import json { Json }
+import ./isotonic { IsotonicMap }
 import ./pooling { Observation }
 
 pub type ModelName = Text where 1 <= it.size <= 200
@@ -12,12 +14,21 @@ const max_samples = 5_000_000
 // Every batch takes a row for each class, so a small one is charged for this many samples.
 const min_charged_samples = 100
 
-// `quota_used` is in scores.
 pub data Model {
   name: ModelName,
   class_count: ClassCount,
   sample_count: Size = 0,
-  quota_used: Size = 0,
+  requested_count: Size = 0,  // how many of the samples the team has asked to have fitted
+  fitted_count: Size = 0,     // how many the current fit was made from
+  quota_used: Size = 0,       // in scores
+} where fitted_count <= requested_count <= sample_count
+
+pub fn Model.is_fitting(self) -> Bool { @fitted_count < @requested_count }
+
+pub type Status = empty | fitting | ready
+
+pub fn Model.status(self) -> Status {
+  if @is_fitting() { :fitting } else if @fitted_count == 0 { :empty } else { :ready }
 }
 
 pub fn Model.add_batch(edit self, size: Size) {
@@ -32,3 +43,10 @@ pub fn Model.add_batch(edit self, size: Size) {
 // One batch, as one class sees it. Batches are stored this way so that fitting a class reads only
 // that class's scores.
 pub data Column { observations: List<Observation> }
+
+// A map for each class, made from the model's first `sample_count` samples.
+pub data Fit { sample_count: Size, maps: List<IsotonicMap> }
+
+// The saved job that makes a Fit.
+pub data Refit { team: Text, model: Text }
+pub Refit is Json { is_saved = true }

@@ -3,7 +3,7 @@ import json { Json }
 import server/http { Created, Reply, Request, Response, SignedIn }
 import server/verbs { Verbs }
 import ./access
-import ./model { ClassCount, Model, ModelName }
+import ./model { ClassCount, Model, ModelName, Status }
 import ./state { database }
 
 pub fn add_routes(edit router: http.Router<Text>) {
@@ -14,10 +14,24 @@ pub fn add_routes(edit router: http.Router<Text>) {
 }
 
 // Responses have their own type, so that a field added to the stored Model isn't sent by accident.
-data ModelView is Json { id: Text, name: Text, classes: Int, samples: Int }
+data ModelView is Json {
+  id: Text,
+  name: Text,
+  classes: Int,
+  samples: Int,
+  fitted_samples: Int,
+  status: Status,
+}
 
 fn view(id: Str, model: Model) -> ModelView {
-  ModelView { id, name: model.name, classes: model.class_count, samples: model.sample_count }
+  ModelView {
+    id,
+    name: model.name,
+    classes: model.class_count,
+    samples: model.sample_count,
+    fitted_samples: model.fitted_count,
+    status: model.status(),
+  }
 }
 
 data NewModel is Json { name: ModelName, classes: ClassCount }

@@ -1,7 +1,7 @@
 // Steps that the scenario tests share. They run the real server on a simulated network, disk and
 // clock.
 import json
-import server/scenarios { TestClient, anonymous, as_user }
+import server/scenarios { Reply, TestClient, anonymous, as_user, becomes_true }
 import ./main
 
 pub fn with_server(scene: fn()) { scenarios.run(main.main, scene) }
@@ -26,4 +26,16 @@ pub fn create_model(team: TestClient, classes: Int, name: Str = "pets") -> Text 
   created = team.post("/models", json.object().put("name", name).put("classes", classes).finish())
   expect created.status() == 201
   "/models/{created.text_at("id")}"
+}
+
+// Each sample is its scores and its label.
+pub fn upload(team: TestClient, model: Str, samples: [(List<F64>, Int)]) -> Reply {
+  items = samples.map(
+    ((scores, label)) => json.object().put("scores", scores).put("label", label).finish()
+  )
+  team.post("{model}/batches", `{"samples":[` + items.join(",") + "]}")
+}
+
+pub fn await_fit(team: TestClient, model: Str) {
+  expect becomes_true(15m, () => team.get(model).text_at("status") == "ready")
 }

@@ -2,7 +2,7 @@
 import server/private_rows { Private }
 import server/saved_state { Tx }
 import server/store
-import ./model { Column, Model }
+import ./model { Column, Fit, Model }
 
 // A team is one account, so a team's id is its member id. Every key begins with it.
 pub type State {
@@ -12,6 +12,9 @@ pub type State {
 
   // By team, model, class and the number of the batch's first sample.
   pub columns: store.Table<(Text, Text, Int, Int), Private<Column>, store.OnDisk> = store.Table(),
+
+  // By team and model. Only the latest fit is kept.
+  pub fits: store.Table<(Text, Text), Private<Fit>> = store.Table(),
 
   // The deleted models that may still have columns, and when to remove some more.
   pub deleted_models: store.Table<(Text, Text), Moment, store.InMemory, DeletedIndexes> =
@@ -42,8 +45,9 @@ const max_scores_per_team = 100_000_000
 // The model is gone at once, and cleanup.stet removes its samples.
 pub fn State.remove_model(edit self, key: (Text, Text), now: Moment) {
   // A new table won't compile until it's listed here.
-  State { models: _, columns: _, deleted_models: _ } = self
+  State { models: _, columns: _, fits: _, deleted_models: _ } = self
   @models.remove(key)
+  @fits.remove(key)
   @deleted_models.insert(key, now)
 }
 
@@ -54,16 +58,23 @@ pub fn State.remove_team(edit self, edit tx: Tx, _team: Str) {
 
 pub State is saved_state.Stored {
   keeps_members = true
+  keeps_jobs = true
 
   fn rules(before: State, after: State, edit tx: Tx) {
     // A new table won't compile until it's listed here.
-    State { models, columns, deleted_models: _ } = after
+    State { models, columns, fits, deleted_models: _ } = after
 
     own_models = models.all_changes(before.models, ((team, _), _, row) => {
       team == tx.user_id and (row is none or row?.owner == team)
     })
 
     tx.guard_rule("a team can change only its own models", own_models)
+
+    own_fits = fits.all_changes(before.fits, ((team, id), _, row) => {
+      team == tx.user_id and (row is none or (row?.owner == team and models.has((team, id))))
+    })
+
+    tx.guard_rule("a team can change only its own models' fits", own_fits)
 
     own_samples = columns.all_changes(
       before.columns,

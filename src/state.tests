@@ -32,6 +32,14 @@ test "a team can change only its own models" {
   expect not is_allowed("bo", state => state.models.insert(("bo", "1"), Private("ann", pets)))
 }
 
+test "a team can change only its own models' fits" {
+  fit = Fit { sample_count: 1, maps: [] }
+  expect is_allowed("ann", state => state.fits.put(("ann", "0"), Private("ann", fit)))
+  expect not is_allowed("bo", state => state.fits.put(("ann", "0"), Private("ann", fit)))
+  expect not is_allowed("ann", state => state.fits.put(("ann", "0"), Private("bo", fit)))
+  expect not is_allowed("ann", state => state.fits.put(("ann", "1"), Private("ann", fit)))
+}
+
 test "a team has at most 100 models" {
   expect is_allowed("ann", state => for i in 1..100 { add_model(edit state, "ann", "{i}") })
   expect not is_allowed("ann", state => for i in 1..101 { add_model(edit state, "ann", "{i}") })

@@ -1,0 +1,75 @@
+// Refits are saved as jobs, so that they outlast a crash. A model has exactly one job while
+// `Model.is_fitting`, and requests that come meanwhile are all served by the next.
+import error
+import server/http
+import server/jobs
+import server/saved_state { Operator, Tx }
+import ./access
+import ./model { Fit, Model, Refit }
+import ./state { State, database }
+import ./workers { Source }
+
+data Refits {}
+
+Refits is jobs.Queue {
+  name = "refits"
+  Value = Refit
+}
+
+// One job at a time for each team is what keeps a team to one worker. A job does little but wait
+// for its pieces, which may take long on a busy server.
+const options = jobs.Options {
+  max_concurrent_per_owner: 1,
+  try_timeout: forever,
+  give_up: :not_ever,
+}
+
+pub fn start(edit router: http.Router<Text>) {
+  database.background(
+    edit router,
+    operator => Refits {}.run(
+      database,
+      :exact,
+      run,
+      (state, tx, refit, fit) => save(edit state, edit tx, operator, refit, fit),
+      options,
+    ),
+  )
+}
+
+// Asks for a fit of all the model's samples. The caller saves `model` in the same change.
+pub fn request(edit tx: Tx, id: Str, edit model: Model) {
+  has_job = model.is_fitting()
+  model.requested_count = model.sample_count
+  if model.is_fitting() and not has_job { add_job(edit tx, id) }
+}
+
+fn add_job(edit tx: Tx, id: Str) {
+  team = copy tx.user_id
+  Refits {}.add(edit tx, team, Refit { team, model: id })
+}
+
+// Returns none if the model has been deleted.
+fn run(job: jobs.Job<Refit>) -> Fit? {
+  {
+    model = access.fitter_for(job).model(database.state(), job.value.model)
+    source = Source { job, class_count: model.class_count, sample_count: model.requested_count }
+    some(workers.fit(source))
+  } catch error.Error { status: 404, .. } {
+    none
+  }
+}
+
+// All of a fit's maps take effect together.
+fn save(edit state: State, edit tx: Tx, operator: Operator, refit: Refit, made: Fit?) {
+  fit = made else return
+  if not state.models.has((refit.team, refit.model)) { return }
+
+  tx.act_for(operator, refit.team)
+  viewer = access.writer_for(tx)
+  var model = viewer.model(state, refit.model)
+  model.fitted_count = fit.sample_count
+  if model.is_fitting() { add_job(edit tx, refit.model) }
+  state.models.put(viewer.key(refit.model), viewer.own(model))
+  state.fits.put(viewer.key(refit.model), viewer.own(fit))
+}
