@@ -5,7 +5,7 @@ import server/http
 import server/jobs
 import server/private_rows { Private, Reader }
 import server/saved_state { Tx }
-import ./model { Model, Refit }
+import ./model { Fit, Model, Refit }
 import ./state { State }
 
 // The team that a request or a change acts for.
@@ -50,4 +50,16 @@ pub fn Viewer.open<T>(self, stored: Private<T>) -> read T {
 // Another team's model gets 404, as if it didn't exist.
 pub fn Viewer.model(self, state: State, id: Str) -> Model {
   copy @open(error.found(state.models.get(@key(id))))
+}
+
+// Passes the model's latest fit to `use`, without copying it.
+pub fn Viewer.read_fit<R: Owned>(
+  self,
+  state: State,
+  id: Str,
+  use: fn(Fit) -> R fails error.Error,
+) -> R {
+  if not state.models.has(@key(id)) { fail error.not_found() }
+  state.fits.read(@key(id), stored => use(@open(stored)))
+    else fail error.conflict("this model hasn't been fitted yet", code: "not_fitted")
 }

@@ -22,6 +22,7 @@ import ./cleanup
 import ./keys
 import ./models
 import ./refits
+import ./results
 import ./state { database }
 import ./workers { ClassPieces }
 
@@ -40,7 +41,10 @@ fn add_routes(edit router: http.Router<Text>) {
   // These take a session ("_") or an API key.
   router.with(http.Options { caller_kinds: ["_", "key"] }, group => {
     models.add_routes(edit group)
-    group.with(http.Options { max_body: 8 << 20, cpu: 2s }, bulk => batches.add_routes(edit bulk))
+    group.with(http.Options { max_body: 8 << 20, cpu: 2s }, bulk => {
+      batches.add_routes(edit bulk)
+      results.add_routes(edit bulk)
+    })
   })
 
   router.health("/healthz", () => true)

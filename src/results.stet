@@ -1,0 +1,29 @@
+// The routes that use a model's latest fit.
+import json { Json }
+import server/http { Request, SignedIn }
+import server/verbs { Verbs }
+import ./access
+import ./calibrated { Calibrated }
+import ./state { database }
+import ./vectors { Number }
+
+pub fn add_routes(edit router: http.Router<Text>) {
+  router.read("POST /models/:id/calibrate", calibrate)
+}
+
+data Query is Json { vectors: List<List<Number>> }
+
+// `fitted_samples` says which fit gave these results.
+data Answer is Json { fitted_samples: Int, results: List<Calibrated> }
+
+fn calibrate(caller: SignedIn<Text>, request: Request, id: Str, query: Query) -> Answer {
+  database.read(request, state => access.viewer_for(caller).read_fit(state, id, fit => {
+    vectors.check_count(query.vectors.size, fit.maps.size)
+    var results = List<Calibrated>()
+    for at, numbers in query.vectors {
+      results.push(calibrated.calibrate(fit.maps, vectors.read(numbers, at, fit.maps.size)))
+    }
+
+    Answer { fitted_samples: fit.sample_count, results }
+  }))
+}

@@ -1,0 +1,61 @@
+import tasks
+import server/scenarios { TestClient, kill }
+import ./scenes { await_fit, create_model, pipeline_of, sign_up, upload, with_server }
+
+// Class 0's map is 0, and 2/3 from 0.6. Class 1's is 0, 1/2 from 0.3 and 1 from 0.8. Class 2's is
+// 0, and 1 from 0.6.
+const pets: List<(List<F64>, Int)> = [
+  ([0.7, 0.2, 0.1], 0),
+  ([0.6, 0.3, 0.1], 0),
+  ([0.7, 0.3, 0.0], 1),
+  ([0.1, 0.8, 0.1], 1),
+  ([0.2, 0.2, 0.6], 2),
+]
+
+const query = `{"vectors":[[0.65,0.3,0.05],[0.1,0.1,0.1],[9,9,9]]}`
+
+const answer = `{"fitted_samples":5,"results":[`
+  + `{"probabilities":[571429,428571,0],"raw":[666667,500000,0]},`
+  + `{"probabilities":[333334,333333,333333],"raw":[0,0,0]},`
+  + `{"probabilities":[250000,375000,375000],"raw":[666667,1000000,1000000]}]}`
+
+fn fitted_model(team: TestClient) -> Text {
+  model = create_model(team, 3)
+  expect upload(team, model, pets).status() == 201
+  await_fit(team, model)
+  model
+}
+
+test "a pipeline gets calibrated vectors, and the same ones after a crash" with scenarios {
+  with_server(() => {
+    pipeline = pipeline_of(sign_up("ann"), "ann")
+    model = fitted_model(pipeline)
+    expect pipeline.post("{model}/calibrate", query).body == answer
+    kill()
+    scenarios.start([])
+    expect pipeline.post("{model}/calibrate", query).body == answer
+  })
+}
+
+test "the answer doesn't depend on how samples were batched or ordered" with scenarios {
+  with_server(() => {
+    ann = sign_up("ann")
+    model = create_model(ann, 3)
+    statuses = simulate(only: [], () => tasks.map(pets, pet => upload(ann, model, [pet]).status()))
+    expect statuses.all(status => status == 201)
+    await_fit(ann, model)
+    expect ann.post("{model}/calibrate", query).body == answer
+  })
+}
+
+test "calibrating needs a fit of the team's own, and a score for each class" with scenarios {
+  with_server(() => {
+    ann = sign_up("ann")
+    expect ann.post("{create_model(ann, 3)}/calibrate", query).status() == 409
+    model = fitted_model(ann)
+    expect sign_up("bo").post("{model}/calibrate", query).status() == 404
+    expect ann.post("{model}/calibrate", `{"vectors":[[1,2,3],[1,2]]}`).status() == 400
+    expect ann.post("{model}/calibrate", `{"vectors":[[1,2,1e999]]}`).status() == 400
+    expect ann.post("{model}/calibrate", `{"vectors":[]}`).int_at("results.size") == 0
+  })
+}
