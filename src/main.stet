@@ -24,7 +24,7 @@ import ./models
 import ./refits
 import ./results
 import ./state { database }
-import ./workers { ClassPieces }
+import ./workers { ClassPieces, TallyPieces }
 
 // A stored row can only be opened for the team that owns it. That takes this claim and those in
 // access.stet. It trusts sign-in, and doesn't follow what's been read.
@@ -72,7 +72,8 @@ fn main() {
   // Check the settings first, since opening the data may upgrade it, and that can't be undone.
   http_config.validate(host)
   with saved_state.Store = saved_state_disk.open(database),
-      ClassPieces = work_queue.new(workers.max_waiting) {
+      ClassPieces = work_queue.new(workers.max_waiting),
+      TallyPieces = work_queue.new(workers.max_waiting) {
     cores.each(config.core_count(port), _ => {
       http.serve(
         host,

@@ -3,14 +3,14 @@ import server/access_test { Customer }
 import server/request_search
 import server/scenarios { anonymous, day, wait }
 import server/two_worlds
-import ./scenes { await_fit, create_model, log_in, pipeline_of, sign_up, with_server }
+import ./scenes { await_fit, create_model, log_in, pipeline_of, sign_up, upload, with_server }
 
 fn set_up_team(name: Str) -> Customer {
   (owner, spare) = (sign_up(name), log_in(name))
   model = create_model(owner, 2, "{name}'s pets")
-  _ = owner.post("{model}/batches", `{"samples":[{"scores":[0.2,0.8],"label":1}]}`)
+  _ = upload(owner, model, [([0.2, 0.8], 1), ([0.6, 0.4], 0)])
   await_fit(owner, model)
-  _ = owner.post("{model}/calibrate", `{"vectors":[[0.3,0.7]]}`)
+  _ = owner.post("{model}/calibrate", `{"vectors":[[0.3,0.7],[2,0.5]]}`)
   Customer {
     people: [owner, pipeline_of(owner, name)],
     leavers: [(spare, spare.new_request("POST", "/logout", ""))],

@@ -13,7 +13,14 @@ pub fn rate(part: Int, whole: Int) -> Millionths {
   require 0 <= part <= whole, whole >= 1
   claim is_nearest(result, part, whole)
 
-  (2 * part * one + whole) / (2 * whole)
+  mean(part * one, whole)
+}
+
+// The mean of `count` probabilities that add up to `total`, rounded in the same way.
+pub fn mean(total: Int, count: Int) -> Millionths {
+  require count >= 1, 0 <= total <= count * one
+
+  (2 * total + count) / (2 * count)
 }
 
 expect rate(0, 7) == 0 and rate(7, 7) == 1_000_000

@@ -4,6 +4,7 @@ import error
 import json { Json }
 import ./isotonic { IsotonicMap }
 import ./pooling { Observation }
+import ./reliability
 
 pub type ModelName = Text where 1 <= it.size <= 200
 pub type ClassCount = Int where 2 <= it <= 1_000
@@ -44,8 +45,8 @@ pub fn Model.add_batch(edit self, size: Size) {
 // that class's scores.
 pub data Column { observations: List<Observation> }
 
-// A map for each class, made from the model's first `sample_count` samples.
-pub data Fit { sample_count: Size, maps: List<IsotonicMap> }
+// A map for each class and their reliability, made from the model's first `sample_count` samples.
+pub data Fit { sample_count: Size, maps: List<IsotonicMap>, reliability: reliability.Table }
 
 // The saved job that makes a Fit.
 pub data Refit { team: Text, model: Text }

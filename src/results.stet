@@ -1,6 +1,7 @@
 // The routes that use a model's latest fit.
 import json { Json }
-import server/http { Request, SignedIn }
+import server/http { Request, Response, SignedIn }
+import server/sheets
 import server/verbs { Verbs }
 import ./access
 import ./calibrated { Calibrated }
@@ -9,6 +10,7 @@ import ./vectors { Number }
 
 pub fn add_routes(edit router: http.Router<Text>) {
   router.read("POST /models/:id/calibrate", calibrate)
+  router.read("GET /models/:id/reliability.csv", download_reliability)
 }
 
 data Query is Json { vectors: List<List<Number>> }
@@ -26,4 +28,12 @@ fn calibrate(caller: SignedIn<Text>, request: Request, id: Str, query: Query) ->
 
     Answer { fitted_samples: fit.sample_count, results }
   }))
+}
+
+fn download_reliability(caller: SignedIn<Text>, request: Request, id: Str) -> Response {
+  (bins, sample_count) = database.read(request, state => {
+    access.viewer_for(caller).read_fit(state, id, fit => (fit.reliability, fit.sample_count))
+  })
+
+  sheets.download("reliability.csv", bins.to_sheet()).header("x-fitted-samples", "{sample_count}")
 }

@@ -59,3 +59,28 @@ test "calibrating needs a fit of the team's own, and a score for each class" wit
     expect ann.post("{model}/calibrate", `{"vectors":[]}`).int_at("results.size") == 0
   })
 }
+
+// The five samples' raw vectors are (2/3, 0, 0), (2/3, 1/2, 0) twice, (0, 1, 0) and (0, 0, 1).
+test "a reliability table compares each class's probabilities with its labels" with scenarios {
+  with_server(() => {
+    ann = sign_up("ann")
+    expect ann.get("{create_model(ann, 3)}/reliability.csv").status() == 409
+    model = fitted_model(ann)
+    expect sign_up("bo").get("{model}/reliability.csv").status() == 404
+
+    sheet = ann.get("{model}/reliability.csv")
+    expect sheet.header("content-type") == sheets.content_type
+    expect sheet.header("x-fitted-samples") == "5"
+    expect sheet.body.lines() == [
+      "class,from,through,samples,positives,predicted,observed",
+      "0,0,99999,2,0,0,0",
+      "0,500000,599999,2,1,571429,500000",
+      "0,900000,1000000,1,1,1000000,1000000",
+      "1,0,99999,2,0,0,0",
+      "1,400000,499999,2,1,428571,500000",
+      "1,900000,1000000,1,1,1000000,1000000",
+      "2,0,99999,4,0,0,0",
+      "2,900000,1000000,1,1,1000000,1000000",
+    ]
+  })
+}

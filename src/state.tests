@@ -2,6 +2,7 @@
 // would notice if a rule were weakened or removed.
 
 import ./pooling { Observation }
+import ./reliability
 
 const pets = Model { name: "pets", class_count: 2 }
 
@@ -33,7 +34,7 @@ test "a team can change only its own models" {
 }
 
 test "a team can change only its own models' fits" {
-  fit = Fit { sample_count: 1, maps: [] }
+  fit = Fit { sample_count: 1, maps: [], reliability: reliability.Table(2) }
   expect is_allowed("ann", state => state.fits.put(("ann", "0"), Private("ann", fit)))
   expect not is_allowed("bo", state => state.fits.put(("ann", "0"), Private("ann", fit)))
   expect not is_allowed("ann", state => state.fits.put(("ann", "0"), Private("bo", fit)))

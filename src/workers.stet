@@ -14,25 +14,37 @@ import ./access
 import ./isotonic { IsotonicMap }
 import ./model { Fit, Refit }
 import ./pooling { Observation }
+import ./reliability
 import ./state { State, database }
 
-const worker_count = 4
+const worker_count = 4          // for each kind of piece
 pub const max_waiting = 10_000  // far more than the jobs that can run at once
 
 // Requests get a turn between reads of this many samples.
 const samples_per_read = 10_000
+const scores_per_tally = 100_000
 
 // The first `sample_count` samples of a job's model. Those never change, so each piece of a fit can
 // read the latest State.
 pub data Source { job: jobs.Job<Refit>, class_count: Size, sample_count: Size }
 
+// Fits one class's map.
 pub data ClassPiece { source: Source, class: Int }
 pub locked port ClassPieces = work_queue.Queue<ClassPiece, IsotonicMap>
 
+// Tallies the reliability of the batches that begin at samples `first..end`.
+pub data TallyPiece { source: Source, maps: Frozen<List<IsotonicMap>>, first: Int, end: Int }
+pub data Tallied { part: reliability.Table, sample_count: Size }
+pub locked port TallyPieces = work_queue.Queue<TallyPiece, Tallied>
+
 pub fn start(edit router: http.Router<Text>) {
-  router.background(
-    () => tasks.each_index(worker_count, _ => work_queue.worker(ClassPieces, fit_class))
-  )
+  router.background(() => {
+    tasks.each_index(worker_count, _ => work_queue.worker(ClassPieces, fit_class))
+  })
+
+  router.background(() => {
+    tasks.each_index(worker_count, _ => work_queue.worker(TallyPieces, tally))
+  })
 }
 
 // Fails with 404 if the model is deleted meanwhile.
@@ -42,32 +54,51 @@ pub fn fit(source: Source) -> Fit {
     maps.push(work_queue.call(ClassPieces, ClassPiece { source, class }))
   }
 
-  Fit { sample_count: source.sample_count, maps }
+  shared_maps = Frozen.of(maps)
+  var whole = reliability.Table(source.class_count), first = 0
+  while first < source.sample_count {
+    end = min(first + scores_per_tally / source.class_count, source.sample_count)
+    tallied = work_queue.call(TallyPieces, TallyPiece { source, maps: shared_maps, first, end })
+    whole.add(tallied.part)
+    first += tallied.sample_count
+  }
+
+  Fit { sample_count: source.sample_count, maps, reliability: whole }
 }
 
 fn fit_class(piece: ClassPiece) -> IsotonicMap {
-  ClassPiece { source, class } = piece
-  var observations = List<Observation>()
-  while observations.size < source.sample_count {
-    first = observations.size
-    observations.append(
-      store.read_state(
-        database.state(),
-        state => source.read(state, class, first, samples_per_read),
-      )
-    )
-    if not tasks.yield_now() { fail stopped() }
-  }
-
+  observations = piece.source.read(piece.class, 0, piece.source.sample_count)
   cores.compute(() => isotonic.fit(observations)) else fail stopped()
 }
 
-// Returns one class's observations from sample `first`, which begins a batch. It reads whole
-// batches, until it has `wanted` samples or has reached the source's end.
-fn Source.read(self, state: State, class: Int, first: Int, wanted: Int) -> List<Observation> {
+fn tally(piece: TallyPiece) -> Tallied {
+  TallyPiece { source, maps, first, end } = piece
+  var columns = List<List<Observation>>()
+  for class in 0..source.class_count { columns.push(source.read(class, first, end)) }
+  part = cores.compute(() => reliability.tally(maps, columns)) else fail stopped()
+  Tallied { part, sample_count: columns[0].size }
+}
+
+// Returns one class's observations in the batches that begin at samples `first..end`. One has to
+// begin at `first`, and the last may run past `end`.
+fn Source.read(self, class: Int, first: Int, end: Int) -> List<Observation> {
+  var observations = List<Observation>()
+  while first + observations.size < end {
+    next = first + observations.size
+    observations.append(store.read_state(database.state(), state => {
+      @read_batches(state, class, next, min(next + samples_per_read, end))
+    }))
+
+    if not tasks.yield_now() { fail stopped() }
+  }
+
+  observations
+}
+
+// The same, from one version of the State and without a pause.
+fn Source.read_batches(self, state: State, class: Int, first: Int, end: Int) -> List<Observation> {
   (viewer, id) = (access.fitter_for(@job), @job.value.model)
   _ = viewer.model(state, id)  // A deleted model may have lost some of its columns.
-  end = min(first + wanted, @sample_count)
   var observations = List<Observation>()
   while first + observations.size < end {
     stored = state.columns.get((viewer.team(), id, class, first + observations.size))
