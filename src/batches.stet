@@ -17,7 +17,9 @@ pub fn add_routes(edit router: http.Router<Text>) {
 // `label` is the index of the true class.
 data Sample is Json { scores: List<Number>, label: Int }
 type Samples = List<Sample> where not it.is_empty(), "can't be empty"
-data Batch is Json { samples: Samples }
+
+// With `refit: false`, a backlog can be loaded without changing any answers partway through.
+data Batch is Json { samples: Samples, refit: Bool = true }
 
 data Receipt is Json { added: Int, samples: Int }
 
@@ -34,7 +36,7 @@ fn upload(caller: SignedIn<Text>, request: Request, id: Str, batch: Batch) -> Re
     }
 
     model.add_batch(batch.samples.size)
-    refits.request(edit tx, id, edit model)
+    if batch.refit { refits.request(edit tx, id, edit model) }
     state.models.put(viewer.key(id), viewer.own(model))
     Created(Receipt { added: batch.samples.size, samples: model.sample_count }).respond()
   })

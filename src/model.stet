@@ -26,10 +26,10 @@ pub data Model {
 
 pub fn Model.is_fitting(self) -> Bool { @fitted_count < @requested_count }
 
-pub type Status = empty | fitting | ready
+pub type Status = unfitted | fitting | ready
 
 pub fn Model.status(self) -> Status {
-  if @is_fitting() { :fitting } else if @fitted_count == 0 { :empty } else { :ready }
+  if @is_fitting() { :fitting } else if @fitted_count == 0 { :unfitted } else { :ready }
 }
 
 pub fn Model.add_batch(edit self, size: Size) {

@@ -1,9 +1,11 @@
 // The routes for a team's models.
+import error
 import json { Json }
-import server/http { Created, Reply, Request, Response, SignedIn }
+import server/http { Accepted, Created, Reply, Request, Response, SignedIn }
 import server/verbs { Verbs }
 import ./access
 import ./model { ClassCount, Model, ModelName, Status }
+import ./refits
 import ./state { database }
 
 pub fn add_routes(edit router: http.Router<Text>) {
@@ -11,6 +13,7 @@ pub fn add_routes(edit router: http.Router<Text>) {
   router.read("GET /models", list)
   router.read("GET /models/:id", show)
   router.write("DELETE /models/:id", delete)
+  router.write("POST /models/:id/refit", refit)
 }
 
 // Responses have their own type, so that a field added to the stored Model isn't sent by accident.
@@ -66,5 +69,19 @@ fn delete(caller: SignedIn<Text>, request: Request, id: Str) -> Response {
     _ = viewer.model(state, id)  // This fails unless the team has such a model.
     state.remove_model(viewer.key(id), tx.now)
     http.empty(204)
+  })
+}
+
+fn refit(caller: SignedIn<Text>, request: Request, id: Str) -> Response {
+  database.write(request, caller, (state, tx) => {
+    viewer = access.writer_for(tx)
+    var model = viewer.model(state, id)
+    if model.sample_count == 0 {
+      fail error.conflict("this model has no samples", code: "no_samples")
+    }
+
+    refits.request(edit tx, id, edit model)
+    state.models.put(viewer.key(id), viewer.own(model))
+    Accepted(view(id, model)).respond()
   })
 }
