@@ -1,0 +1,73 @@
+"""Runs the built server, whose path is in PROGRAM, and calls it at URL."""
+import json
+import os
+import signal
+import subprocess
+import time
+import urllib.error
+import urllib.request
+
+
+class Server:
+    def __enter__(self):
+        self.process = subprocess.Popen([os.environ["PROGRAM"]], stdout=subprocess.PIPE)
+        assert self.process.stdout.readline(), "the server didn't start"
+        return self
+
+    def __exit__(self, *_):
+        self.process.kill()
+        self.process.wait()
+
+    def stop_cleanly(self):
+        self.process.send_signal(signal.SIGTERM)
+        assert self.process.wait(20) == 0
+
+
+def call(method, path, body=None, token=None, status=200):
+    """Sends a dict as JSON, or bytes as they are. Returns the reply's JSON, or else its text."""
+    headers = {"content-type": "application/json"}
+    if token:
+        headers["authorization"] = f"Bearer {token}"
+    data = json.dumps(body).encode() if isinstance(body, dict) else body
+    request = urllib.request.Request(os.environ["URL"] + path, data, headers, method=method)
+    try:
+        reply = urllib.request.build_opener(urllib.request.ProxyHandler({})).open(request)
+    except urllib.error.HTTPError as refusal:
+        reply = refusal
+    text = reply.read().decode()
+    assert reply.status == status, f"{method} {path}: {reply.status} {text[:200]}"
+    return json.loads(text) if "json" in reply.headers.get("content-type", "") else text
+
+
+def new_pipeline(team):
+    """Signs a team up, and returns an API key for it."""
+    login = {"name": team, "password": "a long password"}
+    token = call("POST", "/join", login)["token"]
+    return call("POST", "/keys", {"label": "pipeline"}, token, 201)["key"]
+
+
+class Model:
+    def __init__(self, key, classes):
+        created = call("POST", "/models", {"name": "pets", "classes": classes}, key, 201)
+        self.key, self.path = key, f"/models/{created['id']}"
+
+    def get(self, path=""):
+        return call("GET", self.path + path, token=self.key)
+
+    def post(self, path, body=None, status=200):
+        return call("POST", self.path + path, body, self.key, status)
+
+    def await_fit(self, seconds=120):
+        deadline = time.monotonic() + seconds
+        while self.get()["status"] != "ready":
+            assert time.monotonic() < deadline, "the fit didn't finish"
+            time.sleep(0.01)
+
+
+def noisy_samples(rng, count, classes, digits=17):
+    """A so-so classifier's output. Fewer digits make more ties."""
+    labels = [rng.randrange(classes) for _ in range(count)]
+    return [
+        {"scores": [round(rng.gauss(c == label, 1), digits) for c in range(classes)], "label": label}
+        for label in labels
+    ]
