@@ -26,7 +26,7 @@ data Receipt is Json { added: Int, samples: Int }
 fn upload(caller: SignedIn<Text>, request: Request, id: Str, batch: Batch) -> Response {
   // A model's classes never change, so this needn't keep other writers waiting.
   class_count = access.viewer_for(caller).model(database.state(), id).class_count
-  columns = to_columns(batch.samples, class_count)
+  columns = request.compute(() => to_columns(batch.samples, class_count))
 
   database.write(request, caller, (state, tx) => {
     viewer = access.writer_for(tx)

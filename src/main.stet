@@ -41,7 +41,7 @@ fn add_routes(edit router: http.Router<Text>) {
   // These take a session ("_") or an API key.
   router.with(http.Options { caller_kinds: ["_", "key"] }, group => {
     models.add_routes(edit group)
-    group.with(http.Options { max_body: 8 << 20, cpu: 2s }, bulk => {
+    group.with(http.Options { max_body: 12 << 20, cpu: 2s }, bulk => {
       batches.add_routes(edit bulk)
       results.add_routes(edit bulk)
     })
