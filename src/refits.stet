@@ -62,8 +62,8 @@ fn run(job: jobs.Job<Refit>) -> Fit? {
 
 // All of a fit's maps take effect together.
 fn save(edit state: State, edit tx: Tx, operator: Operator, refit: Refit, made: Fit?) {
-  fit = made else return
   if not state.models.has((refit.team, refit.model)) { return }
+  fit = made else panic("a fit is abandoned only if its model was deleted")
 
   tx.act_for(operator, refit.team)
   viewer = access.writer_for(tx)
