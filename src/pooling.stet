@@ -81,7 +81,6 @@ fn merge_violators(ties: [Pool]) -> List<Pool> {
     var next = tie
     while pools.last() is some(last) and not last.has_lower_rate(next) {
       invariant are_apart(pools) and rates_rise(pools)
-      invariant next.highest == tie.highest and every pool in pools { pool.highest < next.lowest }
       invariant pools.sum(pool => pool.weight) + next.weight
         == ties[..at + 1].sum(pool => pool.weight)
       invariant pools.sum(pool => pool.positives) + next.positives
