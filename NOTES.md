@@ -17,3 +17,16 @@
 5. No other team can see or change our data.
 6. A batch that was accepted is never lost, and a refit that was accepted always happens, even after a crash.
 7. Another team's huge refit doesn't hold up our small one.
+
+## Other rules that a user would notice
+- A map's value is its pool's share of positives, to the nearest millionth, with a half rounded up. The reliability table's rates round the same way.
+- Scores are read as 64-bit floats, and tie if those are equal, as 0 and -0 are.
+- A class that was never the label has a raw value of 0 for every score.
+- A batch with any bad sample is refused whole. Samples can't be changed or removed, except by deleting their model.
+- A refit uses all the samples that the model had when it was asked for, including those sent with `"refit": false`. Requests that come during a fit are served together by the next.
+- The last fit keeps answering until the next has finished, and only the latest is kept. Before the first, calibrating or downloading gets 409 `not_fitted`.
+- A team's own models are fitted one at a time.
+- The reliability table has no row for an empty bin. Its `x-fitted-samples` header says which fit it's from.
+- A batch of under 100 samples counts as 100 toward the team's quota. A write that would pass a quota gets 409.
+- Deleting a model frees its quota at once, and its samples are removed in the background.
+- Ten minutes after logging in, making a key or deleting the account needs `password` in the body.
