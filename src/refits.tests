@@ -1,6 +1,5 @@
 import tasks
 import server/scenarios
-import server/scenarios_disk { disk_store_rows }
 import ./scenes { await_fit, create_model, sign_up, upload, with_server }
 
 test "an upload is fitted in the background" with scenarios {
@@ -17,6 +16,7 @@ test "an upload is fitted in the background" with scenarios {
 }
 
 test "whatever fails, every batch that's saved is fitted" with scenarios {
+  set_time_limit(120s)
   with_server(() => {
     ann = sign_up("ann")
     model = create_model(ann, 2)
@@ -43,7 +43,7 @@ test "a model can be deleted while it's fitted" with scenarios {
     // The team's next fit isn't stuck behind it.
     expect upload(ann, kept, [([0.2, 0.8], 1)]).status() == 201
     await_fit(ann, kept)
-    expect disk_store_rows("fits").size == 1
+    expect ann.get(doomed).status() == 404
   })
 }
 

@@ -69,8 +69,14 @@ test "a team stores at most 100,000,000 scores" {
 
 test "a removed team's data is deleted, and nobody else's is" {
   var state = State {}, tx = saved_state.fake_tx("ann", Moment.epoch())
-  for team in ["ann", "bo"] { add_model(edit state, team, "0") }
+  fit = Fit { sample_count: 1, maps: [], reliability: reliability.Table(2) }
+  for team in ["ann", "bo"] {
+    add_model(edit state, team, "0")
+    state.fits.put((team, "0"), Private(team, fit))
+  }
+
   state.remove_team(edit tx, "ann")
   expect state.models.all().keys() == [("bo", "0")]
+  expect state.fits.all().keys() == [("bo", "0")]
   expect state.deleted_models.all().keys() == [("ann", "0")]
 }
