@@ -38,13 +38,15 @@ pub data Tallied { part: reliability.Table, sample_count: Size }
 pub locked port TallyPieces = work_queue.Queue<TallyPiece, Tallied>
 
 pub fn start(edit router: http.Router<Text>) {
-  router.background(() => {
-    tasks.each_index(worker_count, _ => work_queue.worker(ClassPieces, fit_class))
-  })
+  router.background(() => run_workers(ClassPieces, fit_class))
+  router.background(() => run_workers(TallyPieces, tally))
+}
 
-  router.background(() => {
-    tasks.each_index(worker_count, _ => work_queue.worker(TallyPieces, tally))
-  })
+fn run_workers<Piece: Copy + Owned, Done: Copy + Owned>(
+  queue: port work_queue.Queue<Piece, Done>,
+  work: concurrent fn(Piece) -> Done fails error.Error,
+) {
+  tasks.each_index(worker_count, _ => work_queue.worker(queue, work))
 }
 
 // Fails with 404 if the model is deleted meanwhile.

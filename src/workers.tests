@@ -1,0 +1,102 @@
+// Work takes no time in a scene, so nobody would ever wait for a worker. These scenes run the real
+// jobs and workers in a server where each piece of a model with many classes takes a minute.
+import server/members
+import server/saved_state
+import server/saved_state_disk
+import server/scenarios { TestClient, becomes_true, wait }
+import ./accounts
+import ./batches
+import ./models
+import ./refits
+import ./scenes { create_model, sign_up, upload }
+
+const huge_class_count = 5
+
+fn delay_if_huge(source: Source) {
+  if source.class_count == huge_class_count { _ = Timer.sleep(1m) }
+}
+
+fn add_slow_routes(edit router: http.Router<Text>) {
+  accounts.add_routes(edit router)
+  models.add_routes(edit router)
+  batches.add_routes(edit router)
+  refits.start(edit router)
+  router.background(() => run_workers(ClassPieces, piece => {
+    delay_if_huge(piece.source)
+    fit_class(piece)
+  }))
+
+  router.background(() => run_workers(TallyPieces, piece => {
+    delay_if_huge(piece.source)
+    tally(piece)
+  }))
+}
+
+fn main() {
+  with saved_state.Store = saved_state_disk.open(database),
+      ClassPieces = work_queue.new(max_waiting),
+      TallyPieces = work_queue.new(max_waiting) {
+    http.serve(
+      "127.0.0.1",
+      scenarios.port,
+      http.Config {},
+      request => members.identify_caller(request, database.members()),
+      http.coded_errors,
+      add_slow_routes,
+      store: database.upkeep(),
+    )
+  }
+}
+
+// Creates a model, and uploads a sample to it, which starts a fit. Returns the model's path.
+fn start_fit(team: TestClient, class_count: Size) -> Text {
+  model = create_model(team, class_count)
+  expect upload(team, model, [(List.filled(class_count, 0.5), 0)]).status() == 201
+  model
+}
+
+fn is_ready(team: TestClient, model: Str) -> Bool { team.get(model).text_at("status") == "ready" }
+
+test "a team's backlog holds one worker, so three of them don't delay a small fit" with scenarios {
+  scenarios.run(main, () => {
+    for name in ["ann", "bo", "cy"] {
+      team = sign_up(name)
+      for _ in 0..6 { _ = start_fit(team, huge_class_count) }
+    }
+
+    // This tries while the backlogs' first maps are fitted, and again while those are tallied.
+    di = sign_up("di")
+    for pause in [10s, 5m] {
+      wait(pause)
+      small = start_fit(di, 2)
+      expect becomes_true(2s, () => is_ready(di, small))
+    }
+  })
+}
+
+test "a team's own models are fitted one at a time" with scenarios {
+  scenarios.run(main, () => {
+    ann = sign_up("ann")
+    backlog = List.filled_by(2, _ => start_fit(ann, huge_class_count))
+
+    // Each fit has five classes and a tally, so it takes six minutes.
+    for (pause, ready_count) in [(5m + 30s, 0), (1m, 1), (5m, 1), (1m, 2)] {
+      wait(pause)
+      expect backlog.count(model => is_ready(ann, model)) == ready_count
+    }
+  })
+}
+
+test "when four teams hold every worker, a small fit gets a turn after each class" with scenarios {
+  scenarios.run(main, () => {
+    for name in ["ann", "bo", "cy", "di"] { _ = start_fit(sign_up(name), huge_class_count) }
+
+    eve = sign_up("eve")
+    small = start_fit(eve, 2)
+    wait(30s)
+    expect not is_ready(eve, small)
+
+    // It has two classes, so it waits for at most two of the others' pieces.
+    expect becomes_true(90s, () => is_ready(eve, small))
+  })
+}
