@@ -1,8 +1,11 @@
 import server/private_rows { Private }
 import server/saved_state
-import server/scenarios { becomes_true, kill }
+import server/saved_state_disk
+import server/scenarios { TestClient, becomes_true, kill, power_loss, run_command, wait }
+import server/store
+import ./main as server
 import ./model { Column }
-import ./scenes { create_model, sign_up, with_server }
+import ./scenes { await_fit, create_model, sign_up, upload }
 
 test "a deleted model's samples are removed in steps, and no others are" {
   var state = State {}, tx = saved_state.fake_tx("", Moment.epoch())
@@ -22,15 +25,71 @@ test "a deleted model's samples are removed in steps, and no others are" {
   expect state.deleted_models.size() == 0 and state.columns.count_under("bo") == 4
 }
 
+// Runs the real server, or with the argument "rows", prints the key of each row in its store.
+fn main() -> u8 {
+  if Env.args().is_empty() { return server.main() }
+  with saved_state.Store = saved_state_disk.open_in(database, "data") {
+    rows = store.read_state(database.state(), state => {
+      state.models.all().keys().map(key => "model {key.1}")
+        + state.columns.all().keys().map(key => "column {key.1}")
+        + state.fits.all().keys().map(key => "fit {key.1}")
+        + state.deleted_models.all().keys().map(key => "deleted {key.1}")
+    })
+
+    for row in rows { Console.print(row) }
+  }
+
+  0
+}
+
+// Cuts the power, and returns the kind of each row that the model has on the disk.
+fn rows_on_disk(model: Str) -> List<Text> {
+  power_loss()
+  listed = run_command("rows")
+  expect listed.exit_code == 0
+  scenarios.start([])
+  listed.stdout.lines().filter_map(line => line.strip_suffix(" " + model.trim_prefix("/models/")))
+}
+
+const fitted_rows: List<Text> = ["model", "column", "column", "fit"]
+
+fn fitted_model(team: TestClient) -> Text {
+  model = create_model(team, 2)
+  expect upload(team, model, [([0.2, 0.8], 1)]).status() == 201
+  await_fit(team, model)
+  model
+}
+
 test "cleanup follows a deleted model or account, even after a crash" with scenarios {
-  with_server(() => {
-    ann = sign_up("ann")
-    model = create_model(ann, 2)
-    expect ann.post("{model}/batches", `{"samples":[{"scores":[1,2],"label":0}]}`).status() == 201
+  scenarios.run(main, () => {
+    (ann, bo) = (sign_up("ann"), sign_up("bo"))
+    (doomed, kept) = (fitted_model(ann), fitted_model(bo))
+    expect rows_on_disk(doomed) == fitted_rows
+
     since = scenarios.checkpoint()
-    expect ann.delete(each(model, "/me")).status() == 204
+    expect ann.delete(each(doomed, "/me")).status() == 204
     kill()
     scenarios.start([])
     expect becomes_true(1m, () => since.was_logged("cleanup: removed the samples"))
+    expect rows_on_disk(doomed).is_empty()
+    expect rows_on_disk(kept) == fitted_rows
+  })
+}
+
+test "whatever fails, a model is either kept whole or removed from the disk" with scenarios {
+  set_time_limit(120s)
+  scenarios.run(main, () => {
+    ann = sign_up("ann")
+    model = fitted_model(ann)
+    deleted = simulate(() => {
+      reply = ann.delete(model)
+      wait(1s)  // The cleanup runs in this time.
+      reply
+    })
+
+    wait(2m)
+    is_gone = ann.get(model).status() == 404
+    expect is_gone or deleted.end is not :status(204)
+    expect rows_on_disk(model) == if is_gone { [] } else { fitted_rows }
   })
 }
