@@ -7,12 +7,16 @@ import ./state { State, database }
 const samples_per_step = 10_000
 
 pub fn start(edit router: http.Router<Text>) {
-  router.background(
-    () => jobs.when_due(
+  database.background(
+    edit router,
+    operator => jobs.when_due(
       database,
       state => state.deleted_models.times(it => it.cleanup),
-      (state, tx, key) => remove_some(edit state, edit tx, key),
-    )
+      (state, tx, key) => {
+        tx.act_for(operator, key.0)
+        remove_some(edit state, edit tx, key)
+      },
+    ),
   )
 }
 

@@ -69,6 +69,7 @@ test "cleanup follows a deleted model or account, even after a crash" with scena
     since = scenarios.checkpoint()
     expect ann.delete(each(doomed, "/me")).status() == 204
     kill()
+    scenarios.move_clock(each(0s, scenarios.day * 60))  // Cleanup acts for a team that's long gone.
     scenarios.start([])
     expect becomes_true(1m, () => since.was_logged("cleanup: removed the samples"))
     expect rows_on_disk(doomed).is_empty()

@@ -62,7 +62,7 @@ pub State is saved_state.Stored {
 
   fn rules(before: State, after: State, edit tx: Tx) {
     // A new table won't compile until it's listed here.
-    State { models, columns, fits, deleted_models: _ } = after
+    State { models, columns, fits, deleted_models } = after
 
     own_models = models.all_changes(before.models, ((team, _), _, row) => {
       team == tx.user_id and (row is none or row?.owner == team)
@@ -80,11 +80,33 @@ pub State is saved_state.Stored {
       before.columns,
       ((team, id, _, _), old_row, row) => match row {
         some(added) => old_row is none and team == tx.user_id and added.owner == team
-        none => not models.has((team, id))
+        none => team == tx.user_id and not models.has((team, id))
       },
     )
 
     tx.guard_rule("only its team adds a sample, which lasts as long as its model", own_samples)
+
+    own_deletions =
+      deleted_models.all_changes(before.deleted_models, ((team, _), _, _) => { team == tx.user_id })
+
+    tx.guard_rule("a team can change only its own list of deleted models", own_deletions)
+
+    listed_if_deleted = models.all_changes(before.models, (key, _, row) => match row {
+      some(_) => not deleted_models.has(key)
+      none => deleted_models.has(key) and not fits.has(key)
+    })
+
+    tx.guard_rule("deleting a model removes its fit, and lists it for cleanup", listed_if_deleted)
+
+    listed_until_clean = deleted_models.all_changes(
+      before.deleted_models,
+      (key, _, due) => match due {
+        some(_) => not models.has(key)
+        none => columns.count_under(key) == 0
+      },
+    )
+
+    tx.guard_rule("only a deleted model is listed, until its samples are gone", listed_until_clean)
 
     tx.guard_rule(
       "a team has at most 100 models",

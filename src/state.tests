@@ -5,6 +5,8 @@ import ./pooling { Observation }
 import ./reliability
 
 const pets = Model { name: "pets", class_count: 2 }
+const anns: (Text, Text) = ("ann", "0")
+const now = Moment.epoch()
 
 // Returns whether the rules let `team` make this edit, starting from a State in which Ann has one
 // model with one column.
@@ -12,6 +14,10 @@ fn is_allowed(team: Str, make_edit: fn(edit State)) -> Bool {
   var before = State {}
   add_model(edit before, "ann", "0")
   add_column(edit before, "ann", 0)
+  is_allowed_from(before, team, make_edit)
+}
+
+fn is_allowed_from(before: State, team: Str, make_edit: fn(edit State)) -> Bool {
   var after = copy before, tx = saved_state.fake_tx(team, Moment.epoch())
   make_edit(edit after)
   saved_state.run_rules(before, after, edit tx)
@@ -27,8 +33,9 @@ fn add_column(edit state: State, team: Str, first_sample: Int) {
 }
 
 test "a team can change only its own models" {
-  expect is_allowed("ann", state => state.models.remove(("ann", "0")))
-  expect not is_allowed("bo", state => state.models.remove(("ann", "0")))
+  expect is_allowed("ann", state => state.remove_model(anns, now))
+  expect not is_allowed("bo", state => state.remove_model(anns, now))
+  expect not is_allowed("bo", state => state.models.remove(anns))
   expect not is_allowed("bo", state => add_model(edit state, "ann", "1"))
   expect not is_allowed("bo", state => state.models.insert(("bo", "1"), Private("ann", pets)))
 }
@@ -52,6 +59,49 @@ test "only its team adds a sample, which lasts as long as its model" {
   expect not is_allowed("bo", state => add_column(edit state, "ann", 1))
   expect not is_allowed("ann", state => state.columns.put(("ann", "0", 0, 0), changed))
   expect not is_allowed("ann", state => state.columns.remove(("ann", "0", 0, 0)))
+}
+
+// Ann has deleted her model, and its column is still there.
+fn after_deletion() -> State {
+  var state = State {}
+  add_column(edit state, "ann", 0)
+  state.deleted_models.put(anns, now)
+  state
+}
+
+fn finish_cleanup(edit state: State) {
+  state.columns.remove(("ann", "0", 0, 0))
+  state.deleted_models.remove(anns)
+}
+
+// "" is whoever isn't signed in, or a job that acts for nobody.
+test "only its team cleans up after a deleted model" {
+  (before, team) = (after_deletion(), each("ann", "bo", ""))
+  is_own = team == "ann"
+  expect is_own == is_allowed_from(before, team, finish_cleanup)
+  expect is_own == is_allowed_from(before, team, state => state.columns.remove(("ann", "0", 0, 0)))
+  expect is_own == is_allowed_from(before, team, state => state.deleted_models.put(anns, now + 1h))
+  expect is_own == is_allowed(team, state => state.deleted_models.put(("ann", "1"), now))
+}
+
+test "deleting a model removes its fit, and lists it for cleanup" {
+  expect not is_allowed("ann", state => state.models.remove(anns))
+  expect not is_allowed_from(after_deletion(), "ann", state => add_model(edit state, "ann", "0"))
+
+  var fitted = State {}
+  fit = Private("ann", Fit { sample_count: 1, maps: [], reliability: reliability.Table(2) })
+  add_model(edit fitted, "ann", "0")
+  fitted.fits.put(anns, fit)
+  expect is_allowed_from(fitted, "ann", state => state.remove_model(anns, now))
+  expect not is_allowed_from(fitted, "ann", state => {
+    state.remove_model(anns, now)
+    state.fits.put(anns, fit)
+  })
+}
+
+test "only a deleted model is listed, until its samples are gone" {
+  expect not is_allowed("ann", state => state.deleted_models.put(anns, now))
+  expect not is_allowed_from(after_deletion(), "ann", state => state.deleted_models.remove(anns))
 }
 
 test "a team stores at most 100,000,000 scores" {
