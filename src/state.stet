@@ -2,6 +2,8 @@
 import server/private_rows { Private }
 import server/saved_state { Tx }
 import server/store
+import ./access
+import ./counts
 import ./model { Column, Fit, Model }
 
 // A team is one account, so a team's id is its member id. Every key begins with it.
@@ -119,5 +121,21 @@ pub State is saved_state.Stored {
       models.sum_by(it => it.quota_used, tx.user_id) <= max_scores_per_team,
       message: "You have stored too many scores. Delete a model to make room.",
     )
+
+    // The rest look inside the rows that changed, which only their team can do.
+    if not (own_models and own_fits and own_samples) { return }
+    viewer = access.writer_for(tx)
+    tx.guard_rule("each class stores each sample", counts.samples_are_stored(viewer, before, after))
+    tx.guard_rule(
+      "each stored sample is counted once",
+      counts.columns_are_counted(viewer, before, after),
+    )
+    tx.guard_rule(
+      "each score counts toward the quota",
+      counts.scores_are_charged(viewer, before, after),
+    )
+    tx.guard_rule("a refit is of whole batches", counts.requests_are_whole(viewer, before, after))
+    tx.guard_rule("a model agrees with its fit", counts.fits_match_models(viewer, before, after))
+    tx.guard_rule("a fit counts each sample once", counts.fits_are_complete(viewer, before, after))
   }
 }

@@ -1,6 +1,8 @@
 // These tests break each rule in `State.rules` on purpose. The routes never do, so nothing else
-// would notice if a rule were weakened or removed.
+// would notice if a rule were weakened or removed. Each refusal names its rule, so that another
+// can't stand in for it.
 
+import ./isotonic
 import ./pooling { Observation }
 import ./reliability
 
@@ -8,121 +10,224 @@ const pets = Model { name: "pets", class_count: 2 }
 const anns: (Text, Text) = ("ann", "0")
 const now = Moment.epoch()
 
-// Returns whether the rules let `team` make this edit, starting from a State in which Ann has one
-// model with one column.
-fn is_allowed(team: Str, make_edit: fn(edit State)) -> Bool {
-  var before = State {}
-  add_model(edit before, "ann", "0")
-  add_column(edit before, "ann", 0)
-  is_allowed_from(before, team, make_edit)
-}
-
-fn is_allowed_from(before: State, team: Str, make_edit: fn(edit State)) -> Bool {
-  var after = copy before, tx = saved_state.fake_tx(team, Moment.epoch())
+// Returns the first rule that `team` would break by this edit, or none if it's allowed.
+fn broken(team: Str, before: State, make_edit: fn(edit State)) -> Text? {
+  var after = copy before, tx = saved_state.fake_tx(team, now)
   make_edit(edit after)
   saved_state.run_rules(before, after, edit tx)
-  tx.broken_rule is none
+  "{(try tx.broken_rule).text()}"
 }
 
 fn add_model(edit state: State, team: Str, id: Str) {
   state.models.put((team, id), Private(team, pets))
 }
 
-fn add_column(edit state: State, team: Str, first_sample: Int) {
-  state.columns.put((team, "0", 0, first_sample), Private(team, Column { observations: [] }))
+fn edit_model(edit state: State, change: fn(edit Model)) {
+  var model = access.writer_for(saved_state.fake_tx("ann", now)).model(state, "0") catch _ {
+    panic("Ann has a model")
+  }
+
+  change(edit model)
+  state.models.put(anns, Private("ann", model))
 }
 
-test "a team can change only its own models" {
-  expect is_allowed("ann", state => state.remove_model(anns, now))
-  expect not is_allowed("bo", state => state.remove_model(anns, now))
-  expect not is_allowed("bo", state => state.models.remove(anns))
-  expect not is_allowed("bo", state => add_model(edit state, "ann", "1"))
-  expect not is_allowed("bo", state => state.models.insert(("bo", "1"), Private("ann", pets)))
+// Every sample's label is class 0.
+fn observations(class: Int, size: Size) -> List<Observation> {
+  List.filled(size, Observation { score: 1, is_positive: class == 0 })
 }
 
-test "a team can change only its own models' fits" {
-  fit = Fit { sample_count: 1, maps: [], reliability: reliability.Table(2) }
-  expect is_allowed("ann", state => state.fits.put(("ann", "0"), Private("ann", fit)))
-  expect not is_allowed("bo", state => state.fits.put(("ann", "0"), Private("ann", fit)))
-  expect not is_allowed("ann", state => state.fits.put(("ann", "0"), Private("bo", fit)))
-  expect not is_allowed("ann", state => state.fits.put(("ann", "1"), Private("ann", fit)))
+fn add_column(edit state: State, class: Int, first: Int, size: Size, owner: Str = "ann") {
+  column = Column { observations: observations(class, size) }
+  state.columns.put(("ann", "0", class, first), Private(owner, column))
 }
 
-test "a team has at most 100 models" {
-  expect is_allowed("ann", state => for i in 1..100 { add_model(edit state, "ann", "{i}") })
-  expect not is_allowed("ann", state => for i in 1..101 { add_model(edit state, "ann", "{i}") })
+fn add_batch(edit state: State, first: Int, size: Size) {
+  for class in 0..2 { add_column(edit state, class, first, size) }
+  edit_model(edit state, model => {
+    model.add_batch(size) catch _ { panic("the model has room") }
+    model.requested_count = model.sample_count
+  })
 }
 
-test "only its team adds a sample, which lasts as long as its model" {
-  changed = Private("ann", Column { observations: [Observation { score: 1, is_positive: true }] })
-  expect is_allowed("ann", state => add_column(edit state, "ann", 1))
-  expect not is_allowed("bo", state => add_column(edit state, "ann", 1))
-  expect not is_allowed("ann", state => state.columns.put(("ann", "0", 0, 0), changed))
-  expect not is_allowed("ann", state => state.columns.remove(("ann", "0", 0, 0)))
+fn fit_of(sample_count: Size) -> Fit {
+  columns = List.filled_by(2, class => observations(class, sample_count))
+  maps = columns.map(column => isotonic.fit(column))
+  Fit { sample_count, maps, reliability: reliability.tally(maps, columns) }
 }
 
-// Ann has deleted her model, and its column is still there.
-fn after_deletion() -> State {
+fn add_fit(edit state: State, fit: Fit, owner: Str = "ann") {
+  edit_model(edit state, model => model.fitted_count = fit.sample_count)
+  state.fits.put(anns, Private(owner, fit))
+}
+
+// Ann has one model, with a batch of two samples that's fitted, and one of three that's waiting.
+fn in_use() -> State {
   var state = State {}
-  add_column(edit state, "ann", 0)
-  state.deleted_models.put(anns, now)
+  add_model(edit state, "ann", "0")
+  add_batch(edit state, 0, 2)
+  add_fit(edit state, fit_of(2))
+  add_batch(edit state, 2, 3)
+  state
+}
+
+// Ann has deleted that model, and its columns are still there.
+fn deleted() -> State {
+  var state = in_use()
+  state.remove_model(anns, now)
   state
 }
 
 fn finish_cleanup(edit state: State) {
-  state.columns.remove(("ann", "0", 0, 0))
+  for key in state.columns.all().keys() { state.columns.remove(key) }
   state.deleted_models.remove(anns)
 }
 
+test "each step of a model's life is allowed" {
+  expect broken("ann", in_use(), state => add_model(edit state, "ann", "1")) is none
+  expect broken("ann", in_use(), state => add_batch(edit state, 5, 1)) is none
+  expect broken("ann", in_use(), state => add_fit(edit state, fit_of(5))) is none
+  expect broken("ann", in_use(), state => state.remove_model(anns, now)) is none
+  expect broken("ann", deleted(), state => state.columns.remove(("ann", "0", 0, 0))) is none
+  expect broken("ann", deleted(), state => state.deleted_models.put(anns, now + 1ms)) is none
+  expect broken("ann", deleted(), finish_cleanup) is none
+}
+
 // "" is whoever isn't signed in, or a job that acts for nobody.
-test "only its team cleans up after a deleted model" {
-  (before, team) = (after_deletion(), each("ann", "bo", ""))
-  is_own = team == "ann"
-  expect is_own == is_allowed_from(before, team, finish_cleanup)
-  expect is_own == is_allowed_from(before, team, state => state.columns.remove(("ann", "0", 0, 0)))
-  expect is_own == is_allowed_from(before, team, state => state.deleted_models.put(anns, now + 1h))
-  expect is_own == is_allowed(team, state => state.deleted_models.put(("ann", "1"), now))
+test "a team can change only its own models" {
+  (rule, other) = ("a team can change only its own models", each("bo", ""))
+  expect broken(other, in_use(), state => state.remove_model(anns, now)) == rule
+  expect broken(other, in_use(), state => add_model(edit state, "ann", "1")) == rule
+  expect broken("bo", in_use(), state => state.models.insert(("bo", "1"), Private("ann", pets)))
+    == rule
+}
+
+test "a team can change only its own models' fits" {
+  (rule, fit) = ("a team can change only its own models' fits", fit_of(5))
+  expect broken("bo", in_use(), state => state.fits.put(anns, Private("ann", fit))) == rule
+  expect broken("bo", in_use(), state => state.fits.remove(anns)) == rule
+  expect broken("ann", in_use(), state => add_fit(edit state, fit, owner: "bo")) == rule
+  expect broken("ann", in_use(), state => state.fits.put(("ann", "1"), Private("ann", fit))) == rule
+}
+
+test "only its team adds a sample, which lasts as long as its model" {
+  rule = "only its team adds a sample, which lasts as long as its model"
+  expect broken("bo", in_use(), state => add_column(edit state, 0, 5, 1)) == rule
+  expect broken("ann", in_use(), state => add_column(edit state, 0, 5, 1, owner: "bo")) == rule
+  expect broken("ann", in_use(), state => add_column(edit state, 0, 0, 1)) == rule
+  expect broken("ann", in_use(), state => state.columns.remove(("ann", "0", 0, 0))) == rule
+  expect broken(each("bo", ""), deleted(), finish_cleanup) == rule
+}
+
+test "a team can change only its own list of deleted models" {
+  (rule, other) = ("a team can change only its own list of deleted models", each("bo", ""))
+  expect broken(other, in_use(), state => state.deleted_models.put(("ann", "1"), now)) == rule
+  expect broken(other, deleted(), state => state.deleted_models.put(anns, now + 1h)) == rule
+  expect broken(other, deleted(), state => state.deleted_models.remove(anns)) == rule
 }
 
 test "deleting a model removes its fit, and lists it for cleanup" {
-  expect not is_allowed("ann", state => state.models.remove(anns))
-  expect not is_allowed_from(after_deletion(), "ann", state => add_model(edit state, "ann", "0"))
-
-  var fitted = State {}
-  fit = Private("ann", Fit { sample_count: 1, maps: [], reliability: reliability.Table(2) })
-  add_model(edit fitted, "ann", "0")
-  fitted.fits.put(anns, fit)
-  expect is_allowed_from(fitted, "ann", state => state.remove_model(anns, now))
-  expect not is_allowed_from(fitted, "ann", state => {
-    state.remove_model(anns, now)
-    state.fits.put(anns, fit)
+  rule = "deleting a model removes its fit, and lists it for cleanup"
+  expect broken("ann", deleted(), state => add_model(edit state, "ann", "0")) == rule
+  expect rule == broken("ann", in_use(), state => {
+    state.models.remove(anns)
+    if each(true, false) { state.fits.remove(anns) } else { state.deleted_models.put(anns, now) }
   })
 }
 
 test "only a deleted model is listed, until its samples are gone" {
-  expect not is_allowed("ann", state => state.deleted_models.put(anns, now))
-  expect not is_allowed_from(after_deletion(), "ann", state => state.deleted_models.remove(anns))
+  rule = "only a deleted model is listed, until its samples are gone"
+  expect broken("ann", in_use(), state => state.deleted_models.put(anns, now)) == rule
+  expect broken("ann", deleted(), state => state.deleted_models.remove(anns)) == rule
+}
+
+test "a team has at most 100 models" {
+  expect broken("ann", in_use(), state => for i in 1..100 { add_model(edit state, "ann", "{i}") })
+    is none
+  expect broken("ann", in_use(), state => for i in 1..101 { add_model(edit state, "ann", "{i}") })
+    == "You have too many models."
 }
 
 test "a team stores at most 100,000,000 scores" {
   half = Model { ..pets, quota_used: 50_000_000 }
-  for (extra, is_within) in [(0, true), (1, false)] {
-    expect is_within == is_allowed("ann", state => {
-      state.models.put(("ann", "0"), Private("ann", half))
-      state.models.put(("ann", "1"), Private("ann", Model {
-        ..half,
-        quota_used: 50_000_000 + extra,
-      }))
-    })
+  refusal = "You have stored too many scores. Delete a model to make room."
+  extra = each(0, 1)
+  outcome = broken("ann", State {}, state => {
+    state.models.put(("ann", "0"), Private("ann", half))
+    state.models.put(("ann", "1"), Private("ann", Model { ..half, quota_used: 50_000_000 + extra }))
+  })
+
+  expect if extra == 0 { outcome is none } else { outcome == refusal }
+}
+
+test "each score counts toward the quota" {
+  expect "each score counts toward the quota" == broken("ann", in_use(), state => {
+    add_batch(edit state, 5, 200)
+    edit_model(edit state, model => model.quota_used -= 1)
+  })
+}
+
+test "each class stores each sample" {
+  rule = "each class stores each sample"
+  expect rule == broken("ann", in_use(), state => {
+    add_batch(edit state, 5, 1)
+    state.columns.remove(("ann", "0", each(0, 1), 5))
+  })
+
+  expect rule
+    == broken("ann", in_use(), state => edit_model(edit state, model => model.class_count = 3))
+  expect rule == broken("ann", in_use(), state => edit_model(edit state, model => {
+    model.requested_count = 2
+    model.sample_count = 2
+  }))
+}
+
+test "each stored sample is counted once" {
+  rule = "each stored sample is counted once"
+  expect broken("ann", in_use(), state => add_column(edit state, 0, 5, each(0, 1))) == rule
+  expect broken("ann", deleted(), state => add_column(edit state, 0, 5, 1)) == rule
+
+  // These are too short, too long, early, late and of no class.
+  (class, first, size) = each((1, 5, 1), (1, 5, 3), (1, 4, 3), (1, 6, 1), (2, 5, 2), (-1, 5, 2))
+  expect rule == broken("ann", in_use(), state => {
+    add_batch(edit state, 5, 2)
+    add_column(edit state, class, first, size)
+  })
+}
+
+test "a refit is of whole batches" {
+  expect "a refit is of whole batches"
+    == broken("ann", in_use(), state => edit_model(edit state, model => model.requested_count = 4))
+}
+
+test "a model agrees with its fit" {
+  rule = "a model agrees with its fit"
+  expect broken("ann", in_use(), state => state.fits.put(anns, Private("ann", fit_of(5)))) == rule
+  expect broken("ann", in_use(), state => state.fits.remove(anns)) == rule
+  expect rule
+    == broken("ann", in_use(), state => edit_model(edit state, model => model.fitted_count = 5))
+}
+
+test "a fit counts each sample once" {
+  rule = "a fit counts each sample once"
+  expect broken("ann", in_use(), state => add_fit(edit state, fit_of(1))) == rule
+
+  var fit = fit_of(5)
+  match each(0..5) {
+    0 => _ = fit.maps.pop()
+    1 => _ = fit.reliability.bins.pop()
+    2 => fit.reliability.bins[1][0].samples += 1
+    3 => fit.reliability.bins[1][0].positives += 1
+    else => fit.reliability.bins[1][0].total_predicted += 1
   }
+
+  expect broken("ann", in_use(), state => add_fit(edit state, fit)) == rule
 }
 
 test "a removed team's data is deleted, and nobody else's is" {
-  var state = State {}, tx = saved_state.fake_tx("ann", Moment.epoch())
-  fit = Fit { sample_count: 1, maps: [], reliability: reliability.Table(2) }
+  var state = State {}, tx = saved_state.fake_tx("ann", now)
   for team in ["ann", "bo"] {
     add_model(edit state, team, "0")
-    state.fits.put((team, "0"), Private(team, fit))
+    state.fits.put((team, "0"), Private(team, fit_of(1)))
   }
 
   state.remove_team(edit tx, "ann")

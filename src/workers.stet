@@ -70,6 +70,7 @@ pub fn fit(source: Source) -> Fit {
 
 fn fit_class(piece: ClassPiece) -> IsotonicMap {
   observations = piece.source.read(piece.class, 0, piece.source.sample_count)
+  if observations.size != piece.source.sample_count { panic("a refit ends where a batch does") }
   cores.compute(() => isotonic.fit(observations)) else fail stopped()
 }
 
