@@ -3,11 +3,11 @@ import error
 import json { Json }
 import server/http { Created, Reply, Request, Response, SignedIn }
 import server/verbs { Verbs }
-import ./access
-import ./model { Column }
+import ./access { Viewer }
+import ./model { Column, Model }
 import ./pooling { Observation }
 import ./refits
-import ./state { database }
+import ./state { State, database }
 import ./vectors { Number }
 
 pub fn add_routes(edit router: http.Router<Text>) {
@@ -31,15 +31,36 @@ fn upload(caller: SignedIn<Text>, request: Request, id: Str, batch: Batch) -> Re
   database.write(request, caller, (state, tx) => {
     viewer = access.writer_for(tx)
     var model = viewer.model(state, id)
-    for class, column in columns {
-      state.columns.insert((viewer.team(), id, class, model.sample_count), viewer.own(column))
-    }
-
+    store_columns(edit state, viewer, id, model, columns, batch.samples.size)
     model.add_batch(batch.samples.size)
     if batch.refit { refits.request(edit tx, id, edit model) }
     state.models.put(viewer.key(id), viewer.own(model))
     Created(Receipt { added: batch.samples.size, samples: model.sample_count }).respond()
   })
+}
+
+// Stores a batch of `size` samples after those that the model has.
+fn store_columns(
+  edit state: State,
+  viewer: Viewer,
+  id: Str,
+  model: Model,
+  columns: [Column],
+  size: Size,
+) {
+  require columns.size == model.class_count
+  require every column in columns { column.observations.size == size }
+  claim every class in 0..model.class_count {
+    state.columns.row((viewer.team(), id, class, model.sample_count)) is not none
+  }
+
+  for class, column in columns {
+    invariant every done in 0..class {
+      state.columns.row((viewer.team(), id, done, model.sample_count)) is not none
+    }
+
+    state.columns.insert((viewer.team(), id, class, model.sample_count), viewer.own(column))
+  }
 }
 
 // Checks the samples, and returns them as each class sees them against the rest.

@@ -21,6 +21,8 @@ pub fn start(edit router: http.Router<Text>) {
 }
 
 fn remove_some(edit state: State, edit tx: Tx, key: (Text, Text)) {
+  require not state.models.has(key)
+
   [(team, id, class, first)] = state.columns.all().under(key).limit(1).keys() else {
     state.deleted_models.remove(key)
     tx.log_after_commit("cleanup: removed the samples of model {key.1}")

@@ -8,7 +8,7 @@ import ./model { Fit, Model }
 import ./state { State }
 
 // A model keeps its classes and its samples, and when it gains samples, every class gets a column.
-pub fn samples_are_stored(viewer: Viewer, before: State, after: State) -> Bool {
+pub inline fn samples_are_stored(viewer: Viewer, before: State, after: State) -> Bool {
   after.models.all_changes(before.models, ((team, id), old_row, row) => {
     model = viewer.open(row else return true)
     was = earlier_version(viewer, old_row, model)
@@ -23,7 +23,7 @@ pub fn samples_are_stored(viewer: Viewer, before: State, after: State) -> Bool {
 }
 
 // A new column begins where the model's samples ended, and has just those that it gained.
-pub fn columns_are_counted(viewer: Viewer, before: State, after: State) -> Bool {
+pub inline fn columns_are_counted(viewer: Viewer, before: State, after: State) -> Bool {
   after.columns.all_changes(before.columns, ((team, id, class, first), _, row) => {
     size = viewer.open(row else return true).observations.size
     model = model_at(viewer, after, (team, id)) else return false
@@ -35,7 +35,7 @@ pub fn columns_are_counted(viewer: Viewer, before: State, after: State) -> Bool 
   })
 }
 
-pub fn scores_are_charged(viewer: Viewer, before: State, after: State) -> Bool {
+pub inline fn scores_are_charged(viewer: Viewer, before: State, after: State) -> Bool {
   after.models.all_changes(before.models, (_, old_row, row) => {
     model = viewer.open(row else return true)
     was = earlier_version(viewer, old_row, model)
@@ -44,7 +44,7 @@ pub fn scores_are_charged(viewer: Viewer, before: State, after: State) -> Bool {
 }
 
 // A refit is asked of all the samples so far, so it ends where a batch does.
-pub fn requests_are_whole(viewer: Viewer, before: State, after: State) -> Bool {
+pub inline fn requests_are_whole(viewer: Viewer, before: State, after: State) -> Bool {
   after.models.all_changes(before.models, (_, old_row, row) => {
     model = viewer.open(row else return true)
     was = earlier_version(viewer, old_row, model)
@@ -53,8 +53,14 @@ pub fn requests_are_whole(viewer: Viewer, before: State, after: State) -> Bool {
 }
 
 // A model's `fitted_count` is its fit's count, or 0 if it has no fit.
-pub fn fits_match_models(viewer: Viewer, before: State, after: State) -> Bool {
-  after.models.all_changes(before.models, (key, _, _) => fit_matches(viewer, after, key))
+pub inline fn fits_match_models(viewer: Viewer, before: State, after: State) -> Bool {
+  models_match = after.models.all_changes(before.models, (key, old_row, row) => {
+    model = viewer.open(row else return true)
+    was = earlier_version(viewer, old_row, model)
+    model.fitted_count == was.fitted_count or fit_matches(viewer, after, key)
+  })
+
+  models_match
     and after.fits.all_changes(before.fits, (key, _, _) => fit_matches(viewer, after, key))
 }
 
@@ -64,7 +70,7 @@ fn fit_matches(viewer: Viewer, state: State, key: (Text, Text)) -> Bool {
 }
 
 // A new fit is of more samples than the last, and its table has counted each of them once.
-pub fn fits_are_complete(viewer: Viewer, before: State, after: State) -> Bool {
+pub inline fn fits_are_complete(viewer: Viewer, before: State, after: State) -> Bool {
   after.fits.all_changes(before.fits, (key, old_row, row) => {
     fit = viewer.open(row else return true)
     model = model_at(viewer, after, key) else return false

@@ -33,6 +33,12 @@ pub fn Model.status(self) -> Status {
 }
 
 pub fn Model.add_batch(edit self, size: Size) {
+  claim fails == (old @sample_count + size > 5_000_000)
+  claim if succeeds {
+    @sample_count == old @sample_count + size
+      and @quota_used - old @quota_used >= (@sample_count - old @sample_count) * @class_count
+  }
+
   if @sample_count + size > max_samples {
     fail error.conflict("a model may have at most 5,000,000 samples", code: "model_full")
   }

@@ -43,6 +43,7 @@ fn create(caller: SignedIn<Text>, request: Request, new: NewModel) -> Response {
   database.write(request, caller, (state, tx) => {
     viewer = access.writer_for(tx)
     id = tx.new_id()
+    if state.deleted_models.has(viewer.key(id)) { panic("a new id has never been used") }
     model = Model { name: new.name, class_count: new.classes }
     state.models.insert(viewer.key(id), viewer.own(model))
     Created(view(id, model)).respond()

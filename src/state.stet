@@ -70,13 +70,15 @@ pub State is saved_state.Stored {
       team == tx.user_id and (row is none or row?.owner == team)
     })
 
-    tx.guard_rule("a team can change only its own models", own_models)
+    kept_own_models = tx.keeps_rule("a team can change only its own models", own_models)
+    proved require kept_own_models
 
     own_fits = fits.all_changes(before.fits, ((team, id), _, row) => {
       team == tx.user_id and (row is none or (row?.owner == team and models.has((team, id))))
     })
 
-    tx.guard_rule("a team can change only its own models' fits", own_fits)
+    kept_own_fits = tx.keeps_rule("a team can change only its own models' fits", own_fits)
+    proved require kept_own_fits
 
     own_samples = columns.all_changes(
       before.columns,
@@ -86,19 +88,25 @@ pub State is saved_state.Stored {
       },
     )
 
-    tx.guard_rule("only its team adds a sample, which lasts as long as its model", own_samples)
+    kept_own_samples =
+      tx.keeps_rule("only its team adds a sample, which lasts as long as its model", own_samples)
+    proved require kept_own_samples
 
     own_deletions =
       deleted_models.all_changes(before.deleted_models, ((team, _), _, _) => { team == tx.user_id })
 
-    tx.guard_rule("a team can change only its own list of deleted models", own_deletions)
+    kept_own_deletions =
+      tx.keeps_rule("a team can change only its own list of deleted models", own_deletions)
+    proved require kept_own_deletions
 
-    listed_if_deleted = models.all_changes(before.models, (key, _, row) => match row {
-      some(_) => not deleted_models.has(key)
+    listed_if_deleted = models.all_changes(before.models, (key, old_row, row) => match row {
+      some(_) => old_row is not none or not deleted_models.has(key)
       none => deleted_models.has(key) and not fits.has(key)
     })
 
-    tx.guard_rule("deleting a model removes its fit, and lists it for cleanup", listed_if_deleted)
+    kept_listed_if_deleted =
+      tx.keeps_rule("deleting a model removes its fit, and lists it for cleanup", listed_if_deleted)
+    proved require kept_listed_if_deleted
 
     listed_until_clean = deleted_models.all_changes(
       before.deleted_models,
@@ -108,7 +116,11 @@ pub State is saved_state.Stored {
       },
     )
 
-    tx.guard_rule("only a deleted model is listed, until its samples are gone", listed_until_clean)
+    kept_listed_until_clean = tx.keeps_rule(
+      "only a deleted model is listed, until its samples are gone",
+      listed_until_clean,
+    )
+    proved require kept_listed_until_clean
 
     tx.guard_rule(
       "a team has at most 100 models",
@@ -125,17 +137,27 @@ pub State is saved_state.Stored {
     // The rest look inside the rows that changed, which only their team can do.
     if not (own_models and own_fits and own_samples) { return }
     viewer = access.writer_for(tx)
-    tx.guard_rule("each class stores each sample", counts.samples_are_stored(viewer, before, after))
-    tx.guard_rule(
-      "each stored sample is counted once",
-      counts.columns_are_counted(viewer, before, after),
-    )
-    tx.guard_rule(
-      "each score counts toward the quota",
-      counts.scores_are_charged(viewer, before, after),
-    )
-    tx.guard_rule("a refit is of whole batches", counts.requests_are_whole(viewer, before, after))
-    tx.guard_rule("a model agrees with its fit", counts.fits_match_models(viewer, before, after))
+
+    stored = counts.samples_are_stored(viewer, before, after)
+    kept_stored = tx.keeps_rule("each class stores each sample", stored)
+    proved require kept_stored
+
+    counted = counts.columns_are_counted(viewer, before, after)
+    kept_counted = tx.keeps_rule("each stored sample is counted once", counted)
+    proved require kept_counted
+
+    charged = counts.scores_are_charged(viewer, before, after)
+    kept_charged = tx.keeps_rule("each score counts toward the quota", charged)
+    proved require kept_charged
+
+    whole = counts.requests_are_whole(viewer, before, after)
+    kept_whole = tx.keeps_rule("a refit is of whole batches", whole)
+    proved require kept_whole
+
+    agreed = counts.fits_match_models(viewer, before, after)
+    kept_agreed = tx.keeps_rule("a model agrees with its fit", agreed)
+    proved require kept_agreed
+
     tx.guard_rule("a fit counts each sample once", counts.fits_are_complete(viewer, before, after))
   }
 }
