@@ -1,4 +1,6 @@
 // Pooling adjacent violators, for one class against the rest. All of it is exact.
+part proofs/pooling
+
 import ./score { Score }
 
 // One sample, as one class sees it: its score for that class, and whether that was its label.
@@ -26,14 +28,68 @@ pub spec fn rates_rise(pools: [Pool]) -> Bool {
   }
 }
 
+// The counts of the observations with scores from `low` to `high`.
+pub spec fn weight_in(observations: [Observation], low: Int, high: Int) -> Int {
+  observations.count(seen => low <= seen.score <= high)
+}
+
+pub spec fn positives_in(observations: [Observation], low: Int, high: Int) -> Int {
+  observations.count(seen => seen.is_positive and low <= seen.score <= high)
+}
+
+// The pool's counts are those of the observations in its range, which begins and ends at one.
+pub spec fn counts_its_range(pool: Pool, observations: [Observation]) -> Bool {
+  pool.weight == weight_in(observations, pool.lowest, pool.highest)
+    and pool.positives == positives_in(observations, pool.lowest, pool.highest)
+    and weight_in(observations, pool.lowest, pool.lowest) > 0
+    and weight_in(observations, pool.highest, pool.highest) > 0
+}
+
+// The pool had to be merged: wherever it's cut, the lower part's rate is at least the whole's.
+pub spec fn cannot_be_split(pool: Pool, observations: [Observation]) -> Bool {
+  every cut in pool.lowest..pool.highest {
+    positives_in(observations, pool.lowest, cut) * pool.weight
+      >= pool.positives * weight_in(observations, pool.lowest, cut)
+  }
+}
+
+// No observation falls between two neighboring pools.
+pub spec fn leave_no_gaps(pools: [Pool], observations: [Observation]) -> Bool {
+  every i in 1..pools.size {
+    weight_in(observations, pools[i - 1].highest + 1, pools[i].lowest - 1) == 0
+  }
+}
+
+// No observation is below the first pool or above the last.
+pub spec fn reach_both_ends(pools: [Pool], observations: [Observation]) -> Bool {
+  every seen in observations {
+    pools.size > 0 and pools[0].lowest <= seen.score <= pools[pools.size - 1].highest
+  }
+}
+
+// These are the conditions for the least-squares fit that never decreases.
+pub spec fn is_regression(pools: [Pool], observations: [Observation]) -> Bool {
+  are_apart(pools)
+    and rates_rise(pools)
+    and leave_no_gaps(pools, observations)
+    and reach_both_ends(pools, observations)
+    and every pool in pools {
+      counts_its_range(pool, observations) and cannot_be_split(pool, observations)
+    }
+}
+
 // Returns the isotonic regression of the observations, as pools whose rates rise with their scores.
 pub fn pool(take observations: List<Observation>) -> List<Pool> {
   claim are_apart(result) and rates_rise(result)
   claim result.sum(pool => pool.weight) == (old observations).size
   claim result.sum(pool => pool.positives) == (old observations).count(seen => seen.is_positive)
+  claim is_regression(result, old observations)
 
+  spec unsorted = observations
   observations.sort_by_int(seen => seen.score)
-  merge_violators(pool_ties(observations))
+  pools = merge_violators(pool_ties(observations), proof_only(observations))
+  proof holds_in_any_order(pools, observations, unsorted)
+  pools
 }
 
 // Makes one pool for each different score.
@@ -43,9 +99,20 @@ fn pool_ties(sorted: [Observation]) -> List<Pool> {
   claim every pool in result { pool.lowest == pool.highest }
   claim result.sum(pool => pool.weight) == sorted.size
   claim result.sum(pool => pool.positives) == sorted.count(seen => seen.is_positive)
+  claim every pool in result { counts_its_range(pool, sorted) }
+  claim leave_no_gaps(result, sorted) and reach_both_ends(result, sorted)
 
   var pools = List<Pool>()
-  for seen in sorted {
+  for at, seen in sorted {
+    invariant are_apart(pools) and pools.is_empty() == (at == 0)
+    invariant at == 0 or pools[pools.size - 1].highest == sorted[at - 1].score
+    invariant every pool in pools {
+      pool.lowest == pool.highest and counts_its_range(pool, sorted[..at])
+    }
+
+    invariant leave_no_gaps(pools, sorted[..at])
+    invariant at == 0 or pools[0].lowest == sorted[0].score
+
     var next = Pool {
       lowest: seen.score,
       highest: seen.score,
@@ -64,10 +131,16 @@ fn pool_ties(sorted: [Observation]) -> List<Pool> {
   pools
 }
 
-// Merges each pool into the one before it, for as long as its rate isn't the higher.
-fn merge_violators(ties: [Pool]) -> List<Pool> {
-  proved require are_apart(ties)
-  claim are_apart(result) and rates_rise(result)
+// Merges each pool into the one before it, for as long as its rate isn't the higher. Only
+// the proof reads `observations`, which are what the ties were made from.
+fn merge_violators(ties: [Pool], observations: ProofOnly<List<Observation>>) -> List<Pool> {
+  proved require are_apart(ties) and leave_no_gaps(ties, observations)
+  proved require reach_both_ends(ties, observations)
+  proved require every tie in ties {
+    tie.lowest == tie.highest and counts_its_range(tie, observations)
+  }
+
+  claim is_regression(result, observations)
   claim result.sum(pool => pool.weight) == ties.sum(pool => pool.weight)
   claim result.sum(pool => pool.positives) == ties.sum(pool => pool.positives)
 
@@ -77,6 +150,14 @@ fn merge_violators(ties: [Pool]) -> List<Pool> {
     invariant every pool in pools { at > 0 and pool.highest <= ties[at - 1].highest }
     invariant pools.sum(pool => pool.weight) == ties[..at].sum(pool => pool.weight)
     invariant pools.sum(pool => pool.positives) == ties[..at].sum(pool => pool.positives)
+    invariant every pool in pools {
+      counts_its_range(pool, observations) and cannot_be_split(pool, observations)
+    }
+
+    invariant leave_no_gaps(pools, observations)
+    invariant pools.is_empty() == (at == 0)
+    invariant at == 0 or pools[pools.size - 1].highest == ties[at - 1].highest
+    invariant at == 0 or pools[0].lowest == ties[0].lowest
 
     var next = tie
     while pools.last() is some(last) and not last.has_lower_rate(next) {
@@ -85,8 +166,20 @@ fn merge_violators(ties: [Pool]) -> List<Pool> {
         == ties[..at + 1].sum(pool => pool.weight)
       invariant pools.sum(pool => pool.positives) + next.positives
         == ties[..at + 1].sum(pool => pool.positives)
+      invariant every pool in pools {
+        counts_its_range(pool, observations) and cannot_be_split(pool, observations)
+      }
 
+      invariant counts_its_range(next, observations) and cannot_be_split(next, observations)
+      invariant leave_no_gaps(pools, observations) and next.highest == tie.highest
+      invariant (pools.first() else next).lowest == ties[0].lowest
+      invariant pools.is_empty() or pools[pools.size - 1].highest < next.lowest
+      invariant pools.is_empty()
+        or weight_in(observations, pools[pools.size - 1].highest + 1, next.lowest - 1) == 0
+
+      spec upper = next
       next = join(last, next)
+      proof violators_join(last, upper, next, observations)
       _ = pools.pop()
     }
 
