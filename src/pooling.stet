@@ -1,5 +1,5 @@
 // Pooling adjacent violators, for one class against the rest. All of it is exact.
-part proofs/pooling
+part proofs/pooling, proofs/uniqueness
 
 import ./score { Score }
 
@@ -90,6 +90,23 @@ pub fn pool(take observations: List<Observation>) -> List<Pool> {
   pools = merge_violators(pool_ties(observations), proof_only(observations))
   proof holds_in_any_order(pools, observations, unsorted)
   pools
+}
+
+// No other list of pools meets `pool`'s claims, so they leave no room for a wrong fit.
+pub proof fn regression_is_unique(a: [Pool], b: [Pool], observations: [Observation]) {
+  require is_regression(a, observations), is_regression(b, observations)
+  claim a == b
+
+  first_pools_agree(a, b, observations, a.size)
+  first_pools_agree(b, a, observations, b.size)
+}
+
+pub proof fn order_is_ignored(a: List<Observation>, b: List<Observation>) {
+  require is_permutation(a, b)
+  claim pool(a) == pool(b)
+
+  holds_in_any_order(pool(a), a, b)
+  regression_is_unique(pool(a), pool(b), b)
 }
 
 // Makes one pool for each different score.
