@@ -16,8 +16,17 @@ pub type IsotonicMap { pub readonly steps: List<Step> }
 
 pub IsotonicMap is store.Row
 
+// There's a step for each pool, which starts where the pool does and has the pool's rate.
+pub spec fn has_steps_of(steps: [Step], pools: [Pool]) -> Bool {
+  steps.size == pools.size and every at, pool in pools {
+    steps[at].start == pool.lowest
+      and millionths.is_nearest(steps[at].value, pool.positives, pool.weight)
+  }
+}
+
 pub fn fit(take observations: List<Observation>) -> IsotonicMap {
   require not observations.is_empty()
+  claim has_steps_of(result.steps, pooling.pool(old observations))
 
   pools = pooling.pool(observations)
   steps = pools.map(pool => Step {
@@ -48,6 +57,13 @@ proof fn rounding_keeps_order(lower: Pool, lower_value: Int, upper: Pool, upper_
 
 // A score that's below every step gets the first one's value.
 pub fn IsotonicMap.value_at(self, score: Score) -> Millionths {
+  claim every at, step in @steps {
+    if (at == 0 or step.start <= score)
+        and (at == @steps.size - 1 or score < @steps[at + 1].start) {
+      result == step.value
+    }
+  }
+
   reached = @steps.partition_point(step => step.start <= score)
   @steps[max(reached - 1, 0)].value
 }
@@ -55,4 +71,26 @@ pub fn IsotonicMap.value_at(self, score: Score) -> Millionths {
 pub proof fn never_decreases(map: IsotonicMap, lower: Score, higher: Score) {
   require lower <= higher
   claim map.value_at(lower) <= map.value_at(higher)
+}
+
+// A score gets the share of positives among the samples in its pool's range.
+pub proof fn gives_observed_rate(observations: List<Observation>, at: Int, score: Score) {
+  require not observations.is_empty()
+
+  spec pools = pooling.pool(observations)
+
+  require 0 <= at < pools.size, pools[at].lowest <= score <= pools[at].highest
+
+  claim millionths.is_nearest(
+    fit(observations).value_at(score),
+    pooling.positives_in(observations, pools[at].lowest, pools[at].highest),
+    pooling.weight_in(observations, pools[at].lowest, pools[at].highest),
+  )
+}
+
+pub proof fn order_is_ignored(a: List<Observation>, b: List<Observation>) {
+  require not a.is_empty(), is_permutation(a, b)
+  claim fit(a) == fit(b)
+
+  pooling.order_is_ignored(a, b)
 }
