@@ -19,6 +19,7 @@ pub fn rate(part: Int, whole: Int) -> Millionths {
 // The mean of `count` probabilities that add up to `total`, rounded in the same way.
 pub fn mean(total: Int, count: Int) -> Millionths {
   require count >= 1, 0 <= total <= count * one
+  claim (2 * result - 1) * count <= 2 * total < (2 * result + 1) * count
 
   (2 * total + count) / (2 * count)
 }
