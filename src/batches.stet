@@ -7,6 +7,7 @@ import ./access { Viewer }
 import ./model { Column, Model }
 import ./pooling { Observation }
 import ./refits
+import ./score
 import ./state { State, database }
 import ./vectors { Number }
 
@@ -63,11 +64,33 @@ fn store_columns(
   }
 }
 
+// The column has each sample once, with its score for the class, and positive if that's its label.
+spec fn is_column_of(column: Column, samples: [Sample], class: Int) -> Bool {
+  column.observations.size == samples.size and every at, sample in samples {
+    sample.scores.get(class) is some(number)
+      and column.observations[at].score == score.from_number(number)
+      and column.observations[at].is_positive == (sample.label == class)
+  }
+}
+
 // Checks the samples, and returns them as each class sees them against the rest.
 fn to_columns(samples: [Sample], class_count: Size) -> List<Column> {
+  claim succeeds
+    == (samples.size * class_count <= 250_000 and every sample in samples {
+      0 <= sample.label < class_count and sample.scores.size == class_count
+    })
+
+  claim if succeeds {
+    result.size == class_count
+      and every class, column in result { is_column_of(column, samples, class) }
+  }
+
   vectors.check_count(samples.size, class_count)
   var columns = List.filled(class_count, Column { observations: [] })
   for at, sample in samples {
+    invariant columns.size == class_count
+    invariant every class, column in columns { is_column_of(column, samples[..at], class) }
+
     if not (0 <= sample.label < class_count) {
       fail error.bad_request(
         "the label of sample {at} must be 0 to {class_count - 1}",
@@ -75,8 +98,17 @@ fn to_columns(samples: [Sample], class_count: Size) -> List<Column> {
       )
     }
 
-    for class, score in vectors.read(sample.scores, at, class_count) {
-      columns[class].observations.push(Observation { score, is_positive: class == sample.label })
+    for class, own_score in vectors.read(sample.scores, at, class_count) {
+      invariant columns.size == class_count
+      invariant every done in 0..class { is_column_of(columns[done], samples[..at + 1], done) }
+      invariant every later in class..class_count {
+        is_column_of(columns[later], samples[..at], later)
+      }
+
+      columns[class].observations.push(Observation {
+        score: own_score,
+        is_positive: class == sample.label,
+      })
     }
   }
 

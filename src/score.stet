@@ -10,3 +10,9 @@ pub fn from_number(number: F64) -> Score {
   magnitude = Int(number.bits() & 0x7fff_ffff_ffff_ffff)
   if number < 0.0 { -magnitude } else { magnitude }
 }
+
+pub proof fn keeps_order(a: F64, b: F64) {
+  require a.is_finite(), b.is_finite()
+  claim (from_number(a) < from_number(b)) == (a < b)
+  claim (from_number(a) == from_number(b)) == (a == b)
+}

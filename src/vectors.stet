@@ -16,6 +16,10 @@ pub fn check_count(vector_count: Int, class_count: Int) {
 // Returns the scores of the request's vector number `at`.
 pub fn read(numbers: [Number], at: Int, class_count: Int) -> List<Score> {
   claim fails == (numbers.size != class_count)
+  claim if succeeds {
+    result.size == numbers.size
+      and every class, number in numbers { result[class] == score.from_number(number) }
+  }
 
   if numbers.size != class_count {
     fail error.bad_request(
