@@ -39,6 +39,16 @@ test "nobody else can tell that Ann has a model" with scenarios {
   })
 }
 
+test "nobody else can tell that Ann has uploaded a batch" with scenarios {
+  two_worlds.run(with_server, worlds => {
+    (ann, bo) = (set_up_team("ann").people[0], set_up_team("bo").people[0])
+    model = "/models/{ann.get("/models").text_at("models.0.id")}"
+    _ = worlds.secretly(owner: ann, outsiders: [bo, anonymous()], () => upload(ann, model, [
+      ([0.9, 0.1], 1),
+    ]))
+  })
+}
+
 test "an old session needs the password to delete the account" with scenarios {
   with_server(() => {
     ann = sign_up("ann")

@@ -8,7 +8,8 @@ import ./accounts
 import ./batches
 import ./models
 import ./refits
-import ./scenes { create_model, sign_up, upload }
+import ./results
+import ./scenes { await_fit, create_model, sign_up, upload }
 
 const huge_class_count = 5
 
@@ -20,6 +21,7 @@ fn add_slow_routes(edit router: http.Router<Text>) {
   accounts.add_routes(edit router)
   models.add_routes(edit router)
   batches.add_routes(edit router)
+  results.add_routes(edit router)
   refits.start(edit router)
   router.background(() => run_workers(ClassPieces, piece => {
     delay_if_huge(piece.source)
@@ -84,6 +86,35 @@ test "a team's own models are fitted one at a time" with scenarios {
       wait(pause)
       expect backlog.count(model => is_ready(ann, model)) == ready_count
     }
+  })
+}
+
+test "a batch that arrives during a fit is fitted next, even after a crash" with scenarios {
+  scenarios.run(main, () => {
+    ann = sign_up("ann")
+    model = start_fit(ann, huge_class_count)
+    wait(90s)
+    expect upload(ann, model, [(List.filled(huge_class_count, 0.5), 1)]).status() == 201
+
+    // The first fit has only the sample that it began with, and answers until the second is done.
+    wait(5m)
+    expect ann.get("{model}/reliability.csv").header("x-fitted-samples") == "1"
+    expect not is_ready(ann, model)
+
+    scenarios.power_loss()
+    scenarios.start([])
+    await_fit(ann, model)
+    expect ann.get("{model}/reliability.csv").header("x-fitted-samples") == "2"
+  })
+}
+
+test "a model that's deleted partway through its fit frees the team's turn" with scenarios {
+  scenarios.run(main, () => {
+    ann = sign_up("ann")
+    (doomed, next) = (start_fit(ann, huge_class_count), start_fit(ann, 2))
+    wait(each(90s, 5m + 30s))  // It's fitting a class, or tallying.
+    expect ann.delete(doomed).status() == 204
+    expect becomes_true(1m, () => is_ready(ann, next))
   })
 }
 
