@@ -88,9 +88,6 @@ fn to_columns(samples: [Sample], class_count: Size) -> List<Column> {
   vectors.check_count(samples.size, class_count)
   var columns = List.filled(class_count, Column { observations: [] })
   for at, sample in samples {
-    invariant columns.size == class_count
-    invariant every class, column in columns { is_column_of(column, samples[..at], class) }
-
     if not (0 <= sample.label < class_count) {
       fail error.bad_request(
         "the label of sample {at} must be 0 to {class_count - 1}",
@@ -99,12 +96,6 @@ fn to_columns(samples: [Sample], class_count: Size) -> List<Column> {
     }
 
     for class, own_score in vectors.read(sample.scores, at, class_count) {
-      invariant columns.size == class_count
-      invariant every done in 0..class { is_column_of(columns[done], samples[..at + 1], done) }
-      invariant every later in class..class_count {
-        is_column_of(columns[later], samples[..at], later)
-      }
-
       columns[class].observations.push(Observation {
         score: own_score,
         is_positive: class == sample.label,

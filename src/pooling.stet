@@ -97,6 +97,7 @@ pub proof fn regression_is_unique(a: [Pool], b: [Pool], observations: [Observati
   require is_regression(a, observations), is_regression(b, observations)
   claim a == b
 
+  // Each list begins with all of the other.
   first_pools_agree(a, b, observations, a.size)
   first_pools_agree(b, a, observations, b.size)
 }
@@ -148,8 +149,8 @@ fn pool_ties(sorted: [Observation]) -> List<Pool> {
   pools
 }
 
-// Merges each pool into the one before it, for as long as its rate isn't the higher. Only
-// the proof reads `observations`, which are what the ties were made from.
+// Merges each pool into the one before it, for as long as its rate isn't the higher. Only the
+// proof reads `observations`, which are what the ties were made from.
 fn merge_violators(ties: [Pool], observations: ProofOnly<List<Observation>>) -> List<Pool> {
   proved require are_apart(ties) and leave_no_gaps(ties, observations)
   proved require reach_both_ends(ties, observations)
@@ -164,7 +165,6 @@ fn merge_violators(ties: [Pool], observations: ProofOnly<List<Observation>>) -> 
   var pools = List<Pool>()
   for at, tie in ties {
     invariant are_apart(pools) and rates_rise(pools)
-    invariant every pool in pools { at > 0 and pool.highest <= ties[at - 1].highest }
     invariant pools.sum(pool => pool.weight) == ties[..at].sum(pool => pool.weight)
     invariant pools.sum(pool => pool.positives) == ties[..at].sum(pool => pool.positives)
     invariant every pool in pools {
@@ -172,9 +172,7 @@ fn merge_violators(ties: [Pool], observations: ProofOnly<List<Observation>>) -> 
     }
 
     invariant leave_no_gaps(pools, observations)
-    invariant pools.is_empty() == (at == 0)
     invariant at == 0 or pools[pools.size - 1].highest == ties[at - 1].highest
-    invariant at == 0 or pools[0].lowest == ties[0].lowest
 
     var next = tie
     while pools.last() is some(last) and not last.has_lower_rate(next) {
@@ -183,12 +181,9 @@ fn merge_violators(ties: [Pool], observations: ProofOnly<List<Observation>>) -> 
         == ties[..at + 1].sum(pool => pool.weight)
       invariant pools.sum(pool => pool.positives) + next.positives
         == ties[..at + 1].sum(pool => pool.positives)
-      invariant every pool in pools {
-        counts_its_range(pool, observations) and cannot_be_split(pool, observations)
-      }
 
+      // `next` is always a sound pool, and only its rate may be too low to follow the others.
       invariant counts_its_range(next, observations) and cannot_be_split(next, observations)
-      invariant leave_no_gaps(pools, observations) and next.highest == tie.highest
       invariant (pools.first() else next).lowest == ties[0].lowest
       invariant pools.is_empty() or pools[pools.size - 1].highest < next.lowest
       invariant pools.is_empty()

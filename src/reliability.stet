@@ -148,7 +148,6 @@ fn Table.add_sample(
   }
 
   for class, probability in probabilities {
-    invariant @bins.size == old @bins.size
     invariant total_positives(@bins)
       == total_positives(old @bins) + label_count(columns[..class], sample)
     invariant every done in 0..class {
@@ -159,8 +158,6 @@ fn Table.add_sample(
         columns[done][sample].is_positive,
       )
     }
-
-    invariant every later in class..@bins.size { @bins[later] == (old @bins)[later] }
 
     is_positive = columns[class][sample].is_positive
     one_sample = Bin { samples: 1, positives: Int(is_positive), total_predicted: probability }

@@ -17,9 +17,6 @@ proof fn counts_are_bounded(observations: [Observation], low: Int, high: Int) {
 proof fn rates_chain(a: Int, b: Int, c: Int, d: Int, e: Int, f: Int) {
   require b >= 0, d >= 1, f >= 0, a * d >= c * b, c * f >= e * d
   claim a * f >= e * b
-
-  prove a * d * f >= c * b * f
-  prove c * f * b >= e * d * b
 }
 
 spec fn can_join(lower: Pool, upper: Pool, both: Pool, observations: [Observation]) -> Bool {
@@ -66,20 +63,16 @@ proof fn cut_of_join(lower: Pool, upper: Pool, both: Pool, observations: [Observ
   } else if cut < upper.lowest {
     ranges_add(observations, lower.lowest, lower.highest, cut)
     ranges_add(observations, lower.highest + 1, cut, upper.lowest - 1)
-    counts_are_bounded(observations, lower.highest + 1, cut)
-    counts_are_bounded(observations, cut + 1, upper.lowest - 1)
     prove positives == lower.positives and weight == lower.weight
   } else {
     counts_are_bounded(observations, lower.highest + 1, upper.lowest - 1)
     ranges_add(observations, lower.lowest, lower.highest, upper.lowest - 1)
     ranges_add(observations, lower.lowest, upper.lowest - 1, cut)
     ranges_add(observations, upper.lowest, cut, upper.highest)
-    counts_are_bounded(observations, cut + 1, upper.highest)
     prove positives - lower.positives == positives_in(observations, upper.lowest, cut)
     prove weight - lower.weight == weight_in(observations, upper.lowest, cut)
     prove positives_in(observations, upper.lowest, cut) * upper.weight
       >= upper.positives * weight_in(observations, upper.lowest, cut)
-    prove (positives - lower.positives) * upper.weight >= upper.positives * (weight - lower.weight)
     rates_chain(
       both.positives,
       both.weight,
@@ -91,12 +84,6 @@ proof fn cut_of_join(lower: Pool, upper: Pool, both: Pool, observations: [Observ
   }
 }
 
-proof fn counts_ignore_order(a: [Observation], b: [Observation], low: Int, high: Int) {
-  require is_permutation(a, b)
-  claim weight_in(a, low, high) == weight_in(b, low, high)
-  claim positives_in(a, low, high) == positives_in(b, low, high)
-}
-
 proof fn holds_in_any_order(pools: [Pool], a: [Observation], b: [Observation]) {
   require is_regression(pools, a), is_permutation(a, b)
   claim is_regression(pools, b)
@@ -104,27 +91,14 @@ proof fn holds_in_any_order(pools: [Pool], a: [Observation], b: [Observation]) {
   prove every pool in pools { counts_its_range(pool, b) and cannot_be_split(pool, b) } by {
     pool_holds_in_any_order(pool, a, b)
   }
-
-  prove every i in 1..pools.size {
-    weight_in(b, pools[i - 1].highest + 1, pools[i].lowest - 1) == 0
-  } by {
-    counts_ignore_order(a, b, pools[i - 1].highest + 1, pools[i].lowest - 1)
-  }
 }
 
 proof fn pool_holds_in_any_order(pool: Pool, a: [Observation], b: [Observation]) {
   require counts_its_range(pool, a), cannot_be_split(pool, a), is_permutation(a, b)
   claim counts_its_range(pool, b) and cannot_be_split(pool, b)
 
-  counts_ignore_order(a, b, pool.lowest, pool.highest)
-  counts_ignore_order(a, b, pool.lowest, pool.lowest)
-  counts_ignore_order(a, b, pool.highest, pool.highest)
   prove every cut in pool.lowest..pool.highest {
     positives_in(b, pool.lowest, cut) * pool.weight
       >= pool.positives * weight_in(b, pool.lowest, cut)
-  } by {
-    counts_ignore_order(a, b, pool.lowest, cut)
-    prove positives_in(a, pool.lowest, cut) * pool.weight
-      >= pool.positives * weight_in(a, pool.lowest, cut)
   }
 }

@@ -37,9 +37,6 @@ proof fn later_rate_is_higher(pools: [Pool], observations: [Observation], at: In
 proof fn rates_chain_strictly(a: Int, b: Int, c: Int, d: Int, e: Int, f: Int) {
   require b >= 1, d >= 1, f >= 0, a * d >= c * b, c * f > e * d
   claim a * f > e * b
-
-  prove a * d * f >= c * b * f
-  prove c * f * b > e * d * b
 }
 
 // A longer pool from the same score could be split where this one ends.
@@ -53,12 +50,8 @@ proof fn no_pool_is_longer(pools: [Pool], observations: [Observation], at: Int, 
   if other.highest > pool.highest {
     ranges_add(observations, pool.lowest, pool.highest, other.highest)
     ranges_add(observations, pool.highest + 1, other.highest - 1, other.highest)
-    counts_are_bounded(observations, pool.highest + 1, other.highest - 1)
     later_rate_is_higher(pools, observations, at, other.highest)
     prove counts_its_range(pool, observations)
-    prove positives_in(observations, other.lowest, pool.highest) * other.weight
-      >= other.positives * weight_in(observations, other.lowest, pool.highest)
-    prove pool.positives * other.weight >= other.positives * pool.weight
     prove (other.positives - pool.positives) * pool.weight
       > pool.positives * (other.weight - pool.weight)
   }
@@ -79,10 +72,11 @@ proof fn first_pools_agree(a: [Pool], b: [Pool], observations: [Observation], co
   if count > 0 {
     at = count - 1
     first_pools_agree(a, b, observations, at)
+
+    // The next two pools begin at the same score, and neither is longer than the other.
     begins_at_next_score(b, observations, at, a[at].lowest)
     begins_at_next_score(a, observations, at, b[at].lowest)
     no_pool_is_longer(a, observations, at, b[at])
     no_pool_is_longer(b, observations, at, a[at])
-    prove a[at] == b[at]
   }
 }
