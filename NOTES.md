@@ -17,6 +17,8 @@
 5. No other team can see or change our data.
 6. A batch that was accepted is never lost, and a refit that was accepted always happens, even after a crash.
 7. Another team's huge refit doesn't hold up our small one.
+8. A model's counts agree with its stored samples and its fit, and its reliability table counts each fitted sample once for each class.
+9. Once we delete a model or our account, its samples are removed, even after a crash.
 
 ## Other rules that a user would notice
 - A map's value is its pool's share of positives, to the nearest millionth, with a half rounded up. The reliability table's rates round the same way.

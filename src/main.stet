@@ -1,12 +1,15 @@
 // A service that calibrates classifiers' scores. NOTES.md lists the rules that must always hold.
 //
 // What must never happen, and what stops it:
-// - A map decreases, or pooling loses a sample. See the claims in isotonic.stet and pooling.stet.
+// - A map is wrong, or pooling loses a sample. See the claims in isotonic.stet and pooling.stet.
+// - A fit misses or repeats a sample. `State.rules` keeps the counts right, by counts.stet.
+// - A reliability table miscounts. See the claims in reliability.stet.
 // - Probabilities don't add up, or the remainder goes astray. See the claims in renormalize.stet.
 // - A refit is lost. refits.stet saves it as a job, in the change that asks for it.
 // - A huge refit holds up another team's. workers.stet does fits in pieces, which take turns.
 // - A team reads another's data. Rows are Private, and the claim below limits who can open them.
 // - A team changes another's data. `State.rules` refuses that, whichever route tries.
+// - A deleted model's samples stay. `State.rules` keeps it listed until cleanup.stet is done.
 
 import cores
 import settings
