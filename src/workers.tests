@@ -131,3 +131,13 @@ test "when four teams hold every worker, a small fit gets a turn after each clas
     expect becomes_true(90s, () => is_ready(eve, small))
   })
 }
+
+test "a small fit doesn't wait for a huge piece before each of its classes" with scenarios {
+  scenarios.run(main, () => {
+    for name in ["ann", "bo", "cy", "di"] { _ = start_fit(sign_up(name), huge_class_count) }
+
+    eve = sign_up("eve")
+    small = start_fit(eve, 100)
+    expect becomes_true(90s, () => is_ready(eve, small))
+  })
+}
