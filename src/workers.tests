@@ -141,3 +141,23 @@ test "a small fit doesn't wait for a huge piece before each of its classes" with
     expect becomes_true(90s, () => is_ready(eve, small))
   })
 }
+
+test "a small fit's wait depends on the teams ahead of it, and not on its shape" with scenarios {
+  set_time_limit(120s)
+  scenarios.run(main, () => {
+    busy_teams = each(3, 4, 8)
+    for team in 0..busy_teams { _ = start_fit(sign_up("team{team}"), huge_class_count) }
+    wait(each(10s, 4m + 10s))  // They're fitting their first maps, or four may be about to tally.
+
+    eve = sign_up("eve")
+    (class_count, sample_count) = each((2, 500), (30, 30), (1_000, 1))
+    small = create_model(eve, class_count)
+    samples = List.filled(sample_count, (List.filled(class_count, 0.5), 0))
+    expect upload(eve, small, samples).status() == 201
+
+    // It takes one turn for its maps and one for its table, and every four teams add a minute to
+    // each.
+    wait(2m * (busy_teams / 4) + 2s)
+    expect is_ready(eve, small)
+  })
+}
