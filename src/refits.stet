@@ -24,13 +24,13 @@ const options = jobs.Options {
   give_up: :not_ever,
 }
 
-pub fn start(edit router: http.Router<Text>) {
+pub fn start(edit router: http.Router<Text>, piece_size: Size = workers.usual_piece_size) {
   database.background(
     edit router,
     operator => Refits {}.run(
       database,
       :exact,
-      run,
+      job => run(job, piece_size),
       (state, tx, refit, fit) => save(edit state, edit tx, operator, refit, fit),
       options,
     ),
@@ -50,11 +50,11 @@ fn add_job(edit tx: Tx, id: Str) {
 }
 
 // Returns none if the model has been deleted.
-fn run(job: jobs.Job<Refit>) -> Fit? {
+fn run(job: jobs.Job<Refit>, piece_size: Size) -> Fit? {
   {
     model = access.fitter_for(job).model(database.state(), job.value.model)
     source = Source { job, class_count: model.class_count, sample_count: model.requested_count }
-    some(workers.fit(source))
+    some(workers.fit(source, piece_size))
   } catch error.Error { status: 404, .. } {
     none
   }

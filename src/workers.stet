@@ -2,7 +2,8 @@
 //
 // A fit is done in pieces, one after another, and each piece waits its turn for a worker. A team
 // runs one fit at a time (see refits.stet), so it holds at most one worker, and goes to the back of
-// the line after each piece.
+// the line after each piece. Pieces are measured in scores, so a small fit needs few turns however
+// many classes it has.
 import cores
 import error
 import tasks
@@ -22,15 +23,17 @@ pub const max_waiting = 10_000  // far more than the jobs that can run at once
 
 // Requests get a turn between reads of this many samples.
 const samples_per_read = 10_000
-const scores_per_tally = 100_000
+
+// About how many scores a piece has. It has more where one class or one batch does.
+pub const usual_piece_size = 100_000
 
 // The first `sample_count` samples of a job's model. Those never change, so each piece of a fit can
 // read the latest State.
 pub data Source { job: jobs.Job<Refit>, class_count: Size, sample_count: Size }
 
-// Fits one class's map.
-pub data ClassPiece { source: Source, class: Int }
-pub locked port ClassPieces = work_queue.Queue<ClassPiece, IsotonicMap>
+// Fits the maps of the classes `first..end`.
+pub data ClassPiece { source: Source, first: Int, end: Int }
+pub locked port ClassPieces = work_queue.Queue<ClassPiece, List<IsotonicMap>>
 
 // Tallies the reliability of the batches that begin at samples `first..end`.
 pub data TallyPiece { source: Source, maps: Frozen<List<IsotonicMap>>, first: Int, end: Int }
@@ -38,7 +41,7 @@ pub data Tallied { part: reliability.Table, sample_count: Size }
 pub locked port TallyPieces = work_queue.Queue<TallyPiece, Tallied>
 
 pub fn start(edit router: http.Router<Text>) {
-  router.background(() => run_workers(ClassPieces, fit_class))
+  router.background(() => run_workers(ClassPieces, fit_classes))
   router.background(() => run_workers(TallyPieces, tally))
 }
 
@@ -50,16 +53,17 @@ fn run_workers<Piece: Copy + Owned, Done: Copy + Owned>(
 }
 
 // Fails with 404 if the model is deleted meanwhile.
-pub fn fit(source: Source) -> Fit {
+pub fn fit(source: Source, piece_size: Size) -> Fit {
   var maps = List<IsotonicMap>()
-  for class in 0..source.class_count {
-    maps.push(work_queue.call(ClassPieces, ClassPiece { source, class }))
+  while maps.size < source.class_count {
+    end = min(maps.size + max(piece_size / source.sample_count, 1), source.class_count)
+    maps.append(work_queue.call(ClassPieces, ClassPiece { source, first: maps.size, end }))
   }
 
   shared_maps = Frozen.of(maps)
   var whole = reliability.Table(source.class_count), first = 0
   while first < source.sample_count {
-    end = min(first + scores_per_tally / source.class_count, source.sample_count)
+    end = min(first + max(piece_size / source.class_count, 1), source.sample_count)
     tallied = work_queue.call(TallyPieces, TallyPiece { source, maps: shared_maps, first, end })
     whole.add(tallied.part)
     first += tallied.sample_count
@@ -68,10 +72,16 @@ pub fn fit(source: Source) -> Fit {
   Fit { sample_count: source.sample_count, maps, reliability: whole }
 }
 
-fn fit_class(piece: ClassPiece) -> IsotonicMap {
-  observations = piece.source.read(piece.class, 0, piece.source.sample_count)
-  if observations.size != piece.source.sample_count { panic("a refit ends where a batch does") }
-  cores.compute(() => isotonic.fit(observations)) else fail stopped()
+fn fit_classes(piece: ClassPiece) -> List<IsotonicMap> {
+  ClassPiece { source, first, end } = piece
+  var columns = List<List<Observation>>()
+  for class in first..end {
+    column = source.read(class, 0, source.sample_count)
+    if column.size != source.sample_count { panic("a refit ends where a batch does") }
+    columns.push(column)
+  }
+
+  cores.compute(() => columns.map(column => isotonic.fit(column))) else fail stopped()
 }
 
 fn tally(piece: TallyPiece) -> Tallied {

@@ -1,5 +1,5 @@
 // Work takes no time in a scene, so nobody would ever wait for a worker. These scenes run the real
-// jobs and workers in a server where each piece of a model with many classes takes a minute.
+// jobs and workers in a server where each piece of a huge model takes a minute.
 import server/members
 import server/saved_state
 import server/saved_state_disk
@@ -11,7 +11,10 @@ import ./refits
 import ./results
 import ./scenes { await_fit, create_model, sign_up, upload }
 
+// Pieces are smaller here, and each class of a huge model fills one.
+const piece_size = 1_000
 const huge_class_count = 5
+const huge_sample_count = piece_size
 
 fn delay_if_huge(source: Source) {
   if source.class_count == huge_class_count { _ = Timer.sleep(1m) }
@@ -22,10 +25,10 @@ fn add_slow_routes(edit router: http.Router<Text>) {
   models.add_routes(edit router)
   batches.add_routes(edit router)
   results.add_routes(edit router)
-  refits.start(edit router)
+  refits.start(edit router, piece_size)
   router.background(() => run_workers(ClassPieces, piece => {
     delay_if_huge(piece.source)
-    fit_class(piece)
+    fit_classes(piece)
   }))
 
   router.background(() => run_workers(TallyPieces, piece => {
@@ -50,10 +53,12 @@ fn main() {
   }
 }
 
-// Creates a model, and uploads a sample to it, which starts a fit. Returns the model's path.
+// Creates a model, and uploads a batch to it, which starts a fit. Returns the model's path.
 fn start_fit(team: TestClient, class_count: Size) -> Text {
   model = create_model(team, class_count)
-  expect upload(team, model, [(List.filled(class_count, 0.5), 0)]).status() == 201
+  sample_count = if class_count == huge_class_count { huge_sample_count } else { 1 }
+  samples = List.filled(sample_count, (List.filled(class_count, 0.5), 0))
+  expect upload(team, model, samples).status() == 201
   model
 }
 
@@ -96,15 +101,16 @@ test "a batch that arrives during a fit is fitted next, even after a crash" with
     wait(90s)
     expect upload(ann, model, [(List.filled(huge_class_count, 0.5), 1)]).status() == 201
 
-    // The first fit has only the sample that it began with, and answers until the second is done.
+    // The first fit has only the samples that it began with, and answers until the second is done.
     wait(5m)
-    expect ann.get("{model}/reliability.csv").header("x-fitted-samples") == "1"
+    expect ann.get("{model}/reliability.csv").header("x-fitted-samples") == "{huge_sample_count}"
     expect not is_ready(ann, model)
 
     scenarios.power_loss()
     scenarios.start([])
     await_fit(ann, model)
-    expect ann.get("{model}/reliability.csv").header("x-fitted-samples") == "2"
+    expect ann.get("{model}/reliability.csv").header("x-fitted-samples")
+      == "{huge_sample_count + 1}"
   })
 }
 
@@ -118,7 +124,7 @@ test "a model that's deleted partway through its fit frees the team's turn" with
   })
 }
 
-test "when four teams hold every worker, a small fit gets a turn after each class" with scenarios {
+test "when four teams hold every worker, a small fit gets the next that's free" with scenarios {
   scenarios.run(main, () => {
     for name in ["ann", "bo", "cy", "di"] { _ = start_fit(sign_up(name), huge_class_count) }
 
@@ -127,8 +133,8 @@ test "when four teams hold every worker, a small fit gets a turn after each clas
     wait(30s)
     expect not is_ready(eve, small)
 
-    // It has two classes, so it waits for at most two of the others' pieces.
-    expect becomes_true(90s, () => is_ready(eve, small))
+    // Its maps are one piece, so it waits for just one of the others' pieces.
+    expect becomes_true(32s, () => is_ready(eve, small))
   })
 }
 
