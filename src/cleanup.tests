@@ -5,6 +5,7 @@ import server/scenarios { TestClient, becomes_true, kill, power_loss, run_comman
 import server/store
 import ./main as server
 import ./model { Column }
+import ./pooling { Observation }
 import ./scenes { await_fit, create_model, sign_up, upload }
 
 test "a deleted model's samples are removed in steps, and no others are" {
@@ -23,6 +24,33 @@ test "a deleted model's samples are removed in steps, and no others are" {
   }
 
   expect state.deleted_models.size() == 0 and state.columns.count_under("bo") == 4
+}
+
+const anns: (Text, Text) = ("ann", "m")
+
+// Ann has deleted a model that had batches of these sizes.
+fn with_deleted_model(class_count: Int, batch_sizes: [Int]) -> State {
+  var state = State {}, first = 0
+  for size in batch_sizes {
+    column = Column {
+      observations: List.filled(size, Observation { score: 1, is_positive: false }),
+    }
+
+    for class in 0..class_count {
+      state.columns.put(("ann", "m", class, first), Private("ann", column))
+    }
+
+    first += size
+  }
+
+  state.deleted_models.put(anns, Moment.epoch())
+  state
+}
+
+test "a one-sample batch is removed in one step, however many classes it has" {
+  var state = with_deleted_model(1_000, [1]), tx = saved_state.fake_tx("ann", Moment.epoch())
+  remove_some(edit state, edit tx, anns)
+  expect state.columns.size() == 0
 }
 
 // Runs the real server, or with the argument "rows", prints the key of each row in its store.
