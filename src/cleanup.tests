@@ -3,6 +3,7 @@ import server/saved_state
 import server/saved_state_disk
 import server/scenarios { TestClient, becomes_true, kill, power_loss, run_command, wait }
 import server/store
+import ./access
 import ./main as server
 import ./model { Column }
 import ./pooling { Observation }
@@ -50,6 +51,35 @@ fn with_deleted_model(class_count: Int, batch_sizes: [Int]) -> State {
 test "a one-sample batch is removed in one step, however many classes it has" {
   var state = with_deleted_model(1_000, [1]), tx = saved_state.fake_tx("ann", Moment.epoch())
   remove_some(edit state, edit tx, anns)
+  expect state.columns.size() == 0
+}
+
+// The scores in the store, where a column counts as at least 100, as it does toward the quota.
+fn stored_scores(state: State) -> Int {
+  viewer = access.writer_for(saved_state.fake_tx("ann", Moment.epoch()))
+  state.columns.all().values().sum(stored => max(viewer.open(stored).observations.size, 100))
+}
+
+test "each step of a cleanup removes about as much as the largest upload adds" {
+  class_count = each(2, 7, 1_000)
+  largest = 250_000 / class_count
+  sizes = each(List.filled(6_000 / class_count, 1), List.filled(3, largest), [
+    1,
+    largest - 1,
+    99,
+    largest,
+    101,
+    largest,
+  ])
+
+  var state = with_deleted_model(class_count, sizes)
+  var tx = saved_state.fake_tx("ann", Moment.epoch())
+  while state.deleted_models.has(anns) {
+    before = stored_scores(state)
+    remove_some(edit state, edit tx, anns)
+    expect min(before, 250_000) <= before - stored_scores(state) < 250_000 + largest
+  }
+
   expect state.columns.size() == 0
 }
 
