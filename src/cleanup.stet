@@ -2,9 +2,11 @@
 import server/http
 import server/jobs
 import server/saved_state { Tx }
+import ./access
 import ./state { State, database }
 
-const samples_per_step = 10_000
+// These are counted as the quota counts them, so a step removes at most 2,500 rows.
+const scores_per_step = 250_000
 
 pub fn start(edit router: http.Router<Text>) {
   database.background(
@@ -23,13 +25,19 @@ pub fn start(edit router: http.Router<Text>) {
 fn remove_some(edit state: State, edit tx: Tx, key: (Text, Text)) {
   require not state.models.has(key)
 
-  [(team, id, class, first)] = state.columns.all().under(key).limit(1).keys() else {
-    state.deleted_models.remove(key)
-    tx.log_after_commit("cleanup: removed the samples of model {key.1}")
-    return
+  viewer = access.writer_for(tx)
+  var count = 0, removed = 0
+  for row in state.columns.all().under(key) {
+    count += 1
+    removed += viewer.open(row.value()).quota_used()
+    if removed >= scores_per_step { break }
   }
 
-  part = state.columns.all().under(key).before((team, id, class, first + samples_per_step))
-  for column in part.keys() { state.columns.remove(column) }
-  state.deleted_models.put(key, tx.now + 1ms)
+  for column in state.columns.all().under(key).limit(count).keys() { state.columns.remove(column) }
+  if state.columns.count_under(key) == 0 {
+    state.deleted_models.remove(key)
+    tx.log_after_commit("cleanup: removed the samples of model {key.1}")
+  } else {
+    state.deleted_models.put(key, tx.now + 1ms)
+  }
 }

@@ -9,16 +9,21 @@ import ./model { Column }
 import ./pooling { Observation }
 import ./scenes { await_fit, create_model, sign_up, upload }
 
+fn column_of(size: Size) -> Column {
+  Column { observations: List.filled(size, Observation { score: 1, is_positive: false }) }
+}
+
 test "a deleted model's samples are removed in steps, and no others are" {
-  var state = State {}, tx = saved_state.fake_tx("", Moment.epoch())
+  var state = State {}, tx = saved_state.fake_tx("ann", Moment.epoch())
+  half_a_step = column_of(125_000)
   for team in ["ann", "bo"] {
-    for (class, first) in [(0, 0), (0, 9_999), (0, 10_000), (1, 0)] {
-      state.columns.put((team, "m", class, first), Private(team, Column { observations: [] }))
+    for (class, first) in [(0, 0), (0, 125_000), (1, 0), (1, 125_000)] {
+      state.columns.put((team, "m", class, first), Private(team, half_a_step))
     }
   }
 
   state.deleted_models.put(("ann", "m"), Moment.epoch())
-  for left in [2, 1, 0, 0] {
+  for left in [2, 0] {
     expect state.deleted_models.size() == 1
     remove_some(edit state, edit tx, ("ann", "m"))
     expect state.columns.count_under("ann") == left
@@ -33,12 +38,8 @@ const anns: (Text, Text) = ("ann", "m")
 fn with_deleted_model(class_count: Int, batch_sizes: [Int]) -> State {
   var state = State {}, first = 0
   for size in batch_sizes {
-    column = Column {
-      observations: List.filled(size, Observation { score: 1, is_positive: false }),
-    }
-
     for class in 0..class_count {
-      state.columns.put(("ann", "m", class, first), Private("ann", column))
+      state.columns.put(("ann", "m", class, first), Private("ann", column_of(size)))
     }
 
     first += size

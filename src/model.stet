@@ -51,6 +51,8 @@ pub fn Model.add_batch(edit self, size: Size) {
 // that class's scores.
 pub data Column { observations: List<Observation> }
 
+pub fn Column.quota_used(self) -> Size { max(@observations.size, min_charged_samples) }
+
 // A map for each class and their reliability, made from the model's first `sample_count` samples.
 pub data Fit { sample_count: Size, maps: List<IsotonicMap>, reliability: reliability.Table }
 
