@@ -1,11 +1,16 @@
+import tasks
+import server/members
 import server/private_rows { Private }
 import server/saved_state
 import server/saved_state_disk
 import server/scenarios { TestClient, becomes_true, kill, power_loss, run_command, wait }
 import server/store
 import ./access
+import ./accounts
+import ./batches
 import ./main as server
 import ./model { Column }
+import ./models
 import ./pooling { Observation }
 import ./scenes { await_fit, create_model, sign_up, upload }
 
@@ -84,8 +89,34 @@ test "each step of a cleanup removes about as much as the largest upload adds" {
   expect state.columns.size() == 0
 }
 
+// A server whose cleanup never gets a turn, which is the worst that busy uploads can do to it.
+fn serve_without_cleanup() {
+  with saved_state.Store = saved_state_disk.open(database) {
+    http.serve(
+      "127.0.0.1",
+      scenarios.port,
+      http.Config {},
+      request => members.identify_caller(request, database.members()),
+      http.coded_errors,
+      add_routes_without_cleanup,
+      store: database.upkeep(),
+    )
+  }
+}
+
+fn add_routes_without_cleanup(edit router: http.Router<Text>) {
+  accounts.add_routes(edit router)
+  models.add_routes(edit router)
+  batches.add_routes(edit router)
+}
+
 // Runs the real server, or with the argument "rows", prints the key of each row in its store.
 fn main() -> u8 {
+  if Env.args().is_empty() and Env.get("CLEANUP") == "never" {
+    serve_without_cleanup()
+    return 0
+  }
+
   if Env.args().is_empty() { return server.main() }
   with saved_state.Store = saved_state_disk.open_in(database, "data") {
     rows = store.read_state(database.state(), state => {
@@ -151,5 +182,26 @@ test "whatever fails, a model is either kept whole or removed from the disk" wit
     is_gone = ann.get(model).status() == 404
     expect is_gone or deleted.end is not :status(204)
     expect rows_on_disk(model) == if is_gone { [] } else { fitted_rows }
+  })
+}
+
+// Makes a model, uploads a sample to it and deletes it. Returns its path.
+fn use_and_delete(team: TestClient) -> Text {
+  model = create_model(team, 2)
+  expect upload(team, model, [([0.2, 0.8], 1)]).status() == 201
+  expect team.delete(model).status() == 204
+  model
+}
+
+test "a team that keeps replacing its models stores no more than it had at once" with scenarios {
+  scenarios.run(main, settings: ["CLEANUP=never"], () => {
+    (ann, bo) = (sign_up("ann"), sign_up("bo"))
+    bos = use_and_delete(bo)
+    rounds = List.filled_by(3, _ => tasks.map_index(2, _ => use_and_delete(ann)))
+
+    // She never had more than two models, of two columns each. Her uploads leave Bo's rows alone.
+    rows = rounds.flat_map(round => round.flat_map(model => rows_on_disk(model)))
+    expect rows.count(row => row == "column") <= 4
+    expect rows_on_disk(bos) == ["column", "column", "deleted"]
   })
 }
