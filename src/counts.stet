@@ -43,6 +43,13 @@ pub inline fn scores_are_charged(viewer: Viewer, before: State, after: State) ->
   })
 }
 
+// The quota leaves out deleted models. So that it still bounds the disk, a team's columns may only
+// grow once those models' samples are gone.
+pub inline fn deleted_samples_go_first(viewer: Viewer, before: State, after: State) -> Bool {
+  after.deleted_models.count_under(viewer.team()) == 0
+    or after.columns.total_change(before.columns, stored => viewer.open(stored).quota_used()) <= 0
+}
+
 // A refit is asked of all the samples so far, so it ends where a batch does.
 pub inline fn requests_are_whole(viewer: Viewer, before: State, after: State) -> Bool {
   after.models.all_changes(before.models, (_, old_row, row) => {

@@ -159,5 +159,9 @@ pub State is saved_state.Stored {
     proved require kept_agreed
 
     tx.guard_rule("a fit counts each sample once", counts.fits_are_complete(viewer, before, after))
+    tx.guard_rule(
+      "a team stores no more while it has deleted samples",
+      counts.deleted_samples_go_first(viewer, before, after),
+    )
   }
 }

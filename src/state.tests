@@ -159,6 +159,35 @@ test "a team stores at most 100,000,000 scores" {
   expect if extra == 0 { outcome is none } else { outcome == refusal }
 }
 
+test "a team stores no more while it has deleted samples" {
+  // Ann has an empty model, and a deleted one whose four columns count as 400 scores.
+  var before = State {}
+  add_model(edit before, "ann", "0")
+  for (class, first) in [(0, 0), (0, 1), (1, 0), (1, 1)] {
+    column = Column { observations: observations(class, 1) }
+    before.columns.put(("ann", "gone", class, first), Private("ann", column))
+  }
+
+  before.deleted_models.put(("ann", "gone"), now)
+  (size, removed, is_allowed) = each(
+    (1, 0, false),
+    (1, 1, false),
+    (1, 2, true),
+    (150, 3, true),
+    (151, 3, false),
+    (999, 4, true),
+  )
+
+  outcome = broken("ann", before, state => {
+    for key in state.columns.all().limit(removed).keys() { state.columns.remove(key) }
+    if removed == 4 { state.deleted_models.remove(("ann", "gone")) }
+    add_batch(edit state, 0, size)
+  })
+
+  rule = "a team stores no more while it has deleted samples"
+  expect if is_allowed { outcome is none } else { outcome == rule }
+}
+
 test "each score counts toward the quota" {
   expect "each score counts toward the quota" == broken("ann", in_use(), state => {
     add_batch(edit state, 5, 200)
