@@ -19,6 +19,7 @@
 7. Another team's huge refit doesn't hold up our small one.
 8. A model's counts agree with its stored samples and its fit, and its reliability table counts each fitted sample once for each class.
 9. Once we delete a model or our account, its samples are removed, even after a crash.
+10. A team never has more scores in the store than its quota, even counting its deleted models'.
 
 ## Other rules that a user would notice
 - A map's value is its pool's share of positives, to the nearest millionth, with a half rounded up. The reliability table's rates round the same way.
@@ -30,5 +31,5 @@
 - A team's own models are fitted one at a time.
 - The reliability table has no row for an empty bin. Its `x-fitted-samples` header says which fit it's from.
 - A batch of under 100 samples counts as 100 toward the team's quota. A write that would pass a quota gets 409.
-- Deleting a model frees its quota at once, and its samples are removed in the background.
+- Deleting a model frees its quota at once, and its samples are removed in the background. An upload that comes meanwhile removes as many scores as it adds, so it takes longer.
 - Ten minutes after logging in, making a key or deleting the account needs `password` in the body.

@@ -4,6 +4,7 @@ import json { Json }
 import server/http { Created, Reply, Request, Response, SignedIn }
 import server/verbs { Verbs }
 import ./access { Viewer }
+import ./cleanup
 import ./model { Column, Model }
 import ./pooling { Observation }
 import ./refits
@@ -36,6 +37,7 @@ fn upload(caller: SignedIn<Text>, request: Request, id: Str, batch: Batch) -> Re
     model.add_batch(batch.samples.size)
     if batch.refit { refits.request(edit tx, id, edit model) }
     state.models.put(viewer.key(id), viewer.own(model))
+    cleanup.make_room(edit state, edit tx, columns.sum(column => column.quota_used()))
     Created(Receipt { added: batch.samples.size, samples: model.sample_count }).respond()
   })
 }
@@ -53,6 +55,18 @@ fn store_columns(
   require every column in columns { column.observations.size == size }
   claim every class in 0..model.class_count {
     state.columns.row((viewer.team(), id, class, model.sample_count)) is not none
+  }
+
+  claim every key: (Text, Text, Int, Int) {
+    identical(state.columns.row(key), (old state).columns.row(key))
+      or (key.0 == viewer.team()
+        and key.1 == id
+        and 0 <= key.2 < model.class_count
+        and key.3 == model.sample_count
+        and (old state).columns.row(key) is none
+        and state.columns.row(key) is some(added)
+        and added.owner == viewer.team()
+        and viewer.open(added).observations.size == size)
   }
 
   for class, column in columns {

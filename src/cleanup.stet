@@ -16,21 +16,54 @@ pub fn start(edit router: http.Router<Text>) {
       state => state.deleted_models.times(it => it.cleanup),
       (state, tx, key) => {
         tx.act_for(operator, key.0)
-        remove_some(edit state, edit tx, key)
+        _ = remove_some(edit state, edit tx, key, scores_per_step)
       },
     ),
   )
 }
 
-fn remove_some(edit state: State, edit tx: Tx, key: (Text, Text)) {
-  require not state.models.has(key)
+// Just the team's deleted models lose columns, and one leaves the list only when it has none.
+spec fn only_cleans(before: State, after: State, team: Str) -> Bool {
+  keeps_others = every key: (Text, Text, Int, Int) {
+    identical(after.columns.row(key), before.columns.row(key))
+      or (after.columns.row(key) is none
+        and key.0 == team
+        and after.models.row((key.0, key.1)) is none)
+  }
+
+  keeps_others and every key: (Text, Text) {
+    identical(after.deleted_models.row(key), before.deleted_models.row(key))
+      or (key.0 == team
+        and after.models.row(key) is none
+        and (after.deleted_models.row(key) is not none or after.columns.count_in(:under(key)) == 0))
+  }
+}
+
+// Removes at least this many of the team's deleted scores, or all of them. An upload calls it,
+// since the background steps alone can fall ever further behind a busy team.
+pub fn make_room(edit state: State, edit tx: Tx, scores: Int) {
+  claim tx.user_id == old tx.user_id and only_cleans(old state, state, tx.user_id)
+
+  var left = scores
+  while left > 0 {
+    invariant tx.user_id == old tx.user_id and only_cleans(old state, state, tx.user_id)
+
+    [key] = state.deleted_models.all().under(tx.user_id).limit(1).keys() else return
+    left -= remove_some(edit state, edit tx, key, left)
+  }
+}
+
+// Removes whole columns until it has the scores `wanted` or none is left. Returns how many it got.
+fn remove_some(edit state: State, edit tx: Tx, key: (Text, Text), wanted: Int) -> Int {
+  require key.0 == tx.user_id, not state.models.has(key)
+  claim tx.user_id == old tx.user_id and only_cleans(old state, state, tx.user_id)
 
   viewer = access.writer_for(tx)
   var count = 0, removed = 0
   for row in state.columns.all().under(key) {
     count += 1
     removed += viewer.open(row.value()).quota_used()
-    if removed >= scores_per_step { break }
+    if removed >= wanted { break }
   }
 
   for column in state.columns.all().under(key).limit(count).keys() { state.columns.remove(column) }
@@ -40,4 +73,6 @@ fn remove_some(edit state: State, edit tx: Tx, key: (Text, Text)) {
   } else {
     state.deleted_models.put(key, tx.now + 1ms)
   }
+
+  removed
 }

@@ -30,7 +30,7 @@ test "a deleted model's samples are removed in steps, and no others are" {
   state.deleted_models.put(("ann", "m"), Moment.epoch())
   for left in [2, 0] {
     expect state.deleted_models.size() == 1
-    remove_some(edit state, edit tx, ("ann", "m"))
+    _ = remove_some(edit state, edit tx, ("ann", "m"), scores_per_step)
     expect state.columns.count_under("ann") == left
   }
 
@@ -56,7 +56,7 @@ fn with_deleted_model(class_count: Int, batch_sizes: [Int]) -> State {
 
 test "a one-sample batch is removed in one step, however many classes it has" {
   var state = with_deleted_model(1_000, [1]), tx = saved_state.fake_tx("ann", Moment.epoch())
-  remove_some(edit state, edit tx, anns)
+  _ = remove_some(edit state, edit tx, anns, scores_per_step)
   expect state.columns.size() == 0
 }
 
@@ -82,11 +82,23 @@ test "each step of a cleanup removes about as much as the largest upload adds" {
   var tx = saved_state.fake_tx("ann", Moment.epoch())
   while state.deleted_models.has(anns) {
     before = stored_scores(state)
-    remove_some(edit state, edit tx, anns)
+    _ = remove_some(edit state, edit tx, anns, scores_per_step)
     expect min(before, 250_000) <= before - stored_scores(state) < 250_000 + largest
   }
 
   expect state.columns.size() == 0
+}
+
+test "making room goes through the team's deleted models, and stops when it has enough" {
+  var state = with_deleted_model(3, [150]), tx = saved_state.fake_tx("ann", Moment.epoch())
+  state.deleted_models.put(("ann", "a"), Moment.epoch())  // An older build listed empty models too.
+  state.deleted_models.put(("ann", "z"), Moment.epoch())
+  state.columns.put(("ann", "z", 0, 0), Private("ann", column_of(1)))
+
+  (scores, left, listed) =
+    each((1, 400, 2), (150, 400, 2), (151, 250, 2), (450, 100, 1), (451, 0, 0), (9_999, 0, 0))
+  make_room(edit state, edit tx, scores)
+  expect stored_scores(state) == left and state.deleted_models.size() == listed
 }
 
 // A server whose cleanup never gets a turn, which is the worst that busy uploads can do to it.

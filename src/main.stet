@@ -10,6 +10,8 @@
 // - A team reads another's data. Rows are Private, and the claim below limits who can open them.
 // - A team changes another's data. `State.rules` refuses that, whichever route tries.
 // - A deleted model's samples stay. `State.rules` keeps it listed until cleanup.stet is done.
+// - Deleted samples pile up past the quota. `State.rules` makes an upload remove as many as it
+//   adds.
 
 import cores
 import settings

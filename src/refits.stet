@@ -39,6 +39,8 @@ pub fn start(edit router: http.Router<Text>, piece_size: Size = workers.usual_pi
 
 // Asks for a fit of all the model's samples. The caller saves `model` in the same change.
 pub fn request(edit tx: Tx, id: Str, edit model: Model) {
+  claim model == Model { ..old model, requested_count: (old model).sample_count }
+
   has_job = model.is_fitting()
   model.requested_count = model.sample_count
   if model.is_fitting() and not has_job { add_job(edit tx, id) }

@@ -44,13 +44,14 @@ pub const database = saved_state.Database<State>.new()
 const max_models_per_team = 100
 const max_scores_per_team = 100_000_000
 
-// The model is gone at once, and cleanup.stet removes its samples.
+// The model is gone at once, and cleanup.stet removes its samples. One that has none isn't listed,
+// so that an upload never has a long list to go through before it finds some.
 pub fn State.remove_model(edit self, key: (Text, Text), now: Moment) {
   // A new table won't compile until it's listed here.
   State { models: _, columns: _, fits: _, deleted_models: _ } = self
   @models.remove(key)
   @fits.remove(key)
-  @deleted_models.insert(key, now)
+  if @columns.count_under(key) > 0 { @deleted_models.insert(key, now) }
 }
 
 // Deletes a removed team's data. The library calls it as that team.
@@ -101,7 +102,7 @@ pub State is saved_state.Stored {
 
     listed_if_deleted = models.all_changes(before.models, (key, old_row, row) => match row {
       some(_) => old_row is not none or not deleted_models.has(key)
-      none => deleted_models.has(key) and not fits.has(key)
+      none => (deleted_models.has(key) or columns.count_under(key) == 0) and not fits.has(key)
     })
 
     kept_listed_if_deleted =

@@ -256,9 +256,11 @@ test "a removed team's data is deleted, and nobody else's is" {
   var state = State {}, tx = saved_state.fake_tx("ann", now)
   for team in ["ann", "bo"] {
     add_model(edit state, team, "0")
+    state.columns.put((team, "0", 0, 0), Private(team, Column { observations: observations(0, 1) }))
     state.fits.put((team, "0"), Private(team, fit_of(1)))
   }
 
+  add_model(edit state, "ann", "empty")
   state.remove_team(edit tx, "ann")
   expect state.models.all().keys() == [("bo", "0")]
   expect state.fits.all().keys() == [("bo", "0")]
