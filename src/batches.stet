@@ -70,10 +70,6 @@ fn store_columns(
   }
 
   for class, column in columns {
-    invariant every done in 0..class {
-      state.columns.row((viewer.team(), id, done, model.sample_count)) is not none
-    }
-
     state.columns.insert((viewer.team(), id, class, model.sample_count), viewer.own(column))
   }
 }

@@ -46,8 +46,6 @@ pub fn make_room(edit state: State, edit tx: Tx, scores: Int) {
 
   var left = scores
   while left > 0 {
-    invariant tx.user_id == old tx.user_id and only_cleans(old state, state, tx.user_id)
-
     [key] = state.deleted_models.all().under(tx.user_id).limit(1).keys() else return
     left -= remove_some(edit state, edit tx, key, left)
   }

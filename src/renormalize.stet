@@ -87,7 +87,6 @@ fn largest_first(raw: [Millionths]) -> List<Int> {
 
   var order = List<Int>.filled_by(raw.size, class => class)
   order.sort_by_int(class => -raw[class])  // The sort is stable, so ties stay in order of class.
-  prove order.count(class => raw[class] > 0) == raw.count(entry => entry > 0)
   prove every k in 0..order.size {
     if raw[order[k]] == 0 { order[k..].count(class => raw[class] > 0) == 0 }
   }

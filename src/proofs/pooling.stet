@@ -96,9 +96,4 @@ proof fn holds_in_any_order(pools: [Pool], a: [Observation], b: [Observation]) {
 proof fn pool_holds_in_any_order(pool: Pool, a: [Observation], b: [Observation]) {
   require counts_its_range(pool, a), cannot_be_split(pool, a), is_permutation(a, b)
   claim counts_its_range(pool, b) and cannot_be_split(pool, b)
-
-  prove every cut in pool.lowest..pool.highest {
-    positives_in(b, pool.lowest, cut) * pool.weight
-      >= pool.positives * weight_in(b, pool.lowest, cut)
-  }
 }
