@@ -2,12 +2,14 @@
 
 ## Open questions about the spec
 - **Is the remainder spread out?** "The rounding remainder goes to the largest raw entries first" is read as one millionth each, going down from the largest, and not as all of it to one entry. A "raw entry" is a class's value from its map, before renormalizing.
-- **What if every map gives 0?** The classes are then treated as equal, so three get 333,334, 333,333 and 333,333.
+- **What if every map gives 0?** The classes are then treated as equal, so three get 333,334, 333,333 and 333,333. That includes a class that was never the label, and it's common with few samples: after `[0.9, 0.1, 0]` as class 0 and `[0.1, 0.9, 0]` as class 1, `[0.89, 0.11, 0]` gets those thirds. The alternative is each class's share of the labels.
 - **Can a sample have a weight?** The spec speaks of total weight, but uploads only scores and labels. So each sample weighs 1.
 - **What does a score between two fitted scores get?** A map is a staircase, with no interpolation: a score gets the value of the nearest fitted score at or below it, or the lowest value if there's none.
 - **Who starts a refit?** An upload does, unless it says not to. A team can also ask for one.
 - **Which samples does the reliability table describe?** Those that the fit was made from, so it's kinder than held-out data would be.
 - **Is a team one account?** Yes. Its people share the login, and its pipelines have API keys.
+- **Should anyone be able to sign up?** They can, and quotas are for each team, so a stranger with many teams can fill the server. Everyone's uploads then get 507. Memory goes first: six teams' one-sample models of 1,000 classes filled a server that had 300 MB. The alternative is sign-up by invitation.
+- **May several huge refits delay a small one at all?** Once four teams hold every worker, a small fit waits for one of their classes to finish, which took under a second at the largest size. More teams make that longer. The alternative is to keep a worker for small fits.
 
 ## Rules that must always hold
 1. A higher score never gets a lower value from a class's map, and tied scores get the same value.
