@@ -52,14 +52,26 @@ pub fn Viewer.model(self, state: State, id: Str) -> Model {
   copy @open(error.found(state.models.get(@key(id))))
 }
 
-// Passes the model's latest fit to `use`, without copying it.
+// The number of the model's fit that's in memory.
+pub fn Viewer.fit_in_memory(self, state: State, key: (Text, Text)) -> Int? {
+  state.fits.read(key, stored => @open(stored).number)
+}
+
+// Passes the fit that's `named`, or else the one in use, to `use`. That one isn't copied.
 pub fn Viewer.read_fit<R: Owned>(
   self,
   state: State,
   id: Str,
+  named: Int?,
   use: fn(Fit) -> R fails error.Error,
 ) -> R {
-  if not state.models.has(@key(id)) { fail error.not_found() }
-  state.fits.read(@key(id), stored => use(@open(stored)))
+  key = @key(id)
+  if not state.models.has(key) { fail error.not_found() }
+  if named is some(number) and @fit_in_memory(state, key) != number {
+    return state.spare_fits.read((@team(), id, number), stored => use(@open(stored)))
+      else fail error.new(404, "this model keeps no such fit", code: "no_fit")
+  }
+
+  state.fits.read(key, stored => use(@open(stored)))
     else fail error.conflict("this model hasn't been fitted yet", code: "not_fitted")
 }

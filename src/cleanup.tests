@@ -12,7 +12,7 @@ import ./main as server
 import ./model { Column }
 import ./models
 import ./pooling { Observation }
-import ./scenes { await_fit, create_model, sign_up, upload }
+import ./scenes { create_model, fit_batch, sign_up, upload }
 
 fn column_of(size: Size) -> Column {
   Column { observations: List.filled(size, Observation { score: 1, is_positive: false }) }
@@ -135,6 +135,7 @@ fn main() -> u8 {
       state.models.all().keys().map(key => "model {key.1}")
         + state.columns.all().keys().map(key => "column {key.1}")
         + state.fits.all().keys().map(key => "fit {key.1}")
+        + state.spare_fits.all().keys().map(key => "spare {key.1}")
         + state.deleted_models.all().keys().map(key => "deleted {key.1}")
     })
 
@@ -153,12 +154,11 @@ fn rows_on_disk(model: Str) -> List<Text> {
   listed.stdout.lines().filter_map(line => line.strip_suffix(" " + model.trim_prefix("/models/")))
 }
 
-const fitted_rows: List<Text> = ["model", "column", "column", "fit"]
+const fitted_rows: List<Text> = ["model", "column", "column", "column", "column", "fit", "spare"]
 
 fn fitted_model(team: TestClient) -> Text {
   model = create_model(team, 2)
-  expect upload(team, model, [([0.2, 0.8], 1)]).status() == 201
-  await_fit(team, model)
+  for _ in 0..2 { _ = fit_batch(team, model, [([0.2, 0.8], 1)]) }
   model
 }
 

@@ -1,10 +1,9 @@
-// What `State.rules` asks of a model's counts, its columns and its fit. Each function is about one
+// What `State.rules` asks of a model's counts and its columns. Each function is about one
 // change, by the viewer's team. Together they keep each class's columns a chain from sample 0 to
 // the model's `sample_count`, with no gap or overlap, and that chain is what a fit reads.
 import server/private_rows { Private }
 import ./access { Viewer }
-import ./millionths { one }
-import ./model { Fit, Model }
+import ./model { Model }
 import ./state { State }
 
 // A model keeps its classes and its samples, and when it gains samples, every class gets a column.
@@ -59,49 +58,12 @@ pub inline fn requests_are_whole(viewer: Viewer, before: State, after: State) ->
   })
 }
 
-// A model's `fitted_count` is its fit's count, or 0 if it has no fit.
-pub inline fn fits_match_models(viewer: Viewer, before: State, after: State) -> Bool {
-  models_match = after.models.all_changes(before.models, (key, old_row, row) => {
-    model = viewer.open(row else return true)
-    was = earlier_version(viewer, old_row, model)
-    model.fitted_count == was.fitted_count or fit_matches(viewer, after, key)
-  })
-
-  models_match
-    and after.fits.all_changes(before.fits, (key, _, _) => fit_matches(viewer, after, key))
-}
-
-fn fit_matches(viewer: Viewer, state: State, key: (Text, Text)) -> Bool {
-  fitted = state.fits.read(key, stored => viewer.open(stored).sample_count) else 0
-  fitted == (model_at(viewer, state, key)?.fitted_count else 0)
-}
-
-// A new fit is of more samples than the last, and its table has counted each of them once.
-pub inline fn fits_are_complete(viewer: Viewer, before: State, after: State) -> Bool {
-  after.fits.all_changes(before.fits, (key, old_row, row) => {
-    fit = viewer.open(row else return true)
-    model = model_at(viewer, after, key) else return false
-    last_count = if old_row is some(was) { viewer.open(was).sample_count } else { 0 }
-    fit.sample_count > last_count and is_complete(fit, model.class_count)
-  })
-}
-
-// Each sample is in one bin of each class, has one label, and has probabilities that add up to one.
-fn is_complete(fit: Fit, class_count: Int) -> Bool {
-  by_class = fit.reliability.bins
-  fit.maps.size == class_count
-    and by_class.size == class_count
-    and by_class.all(bins => bins.sum(bin => bin.samples) == fit.sample_count)
-    and by_class.sum(bins => bins.sum(bin => bin.positives)) == fit.sample_count
-    and by_class.sum(bins => bins.sum(bin => bin.total_predicted)) == fit.sample_count * one
-}
-
-fn model_at(viewer: Viewer, state: State, key: (Text, Text)) -> Model? {
+pub fn model_at(viewer: Viewer, state: State, key: (Text, Text)) -> Model? {
   copy viewer.open(try state.models.get(key))
 }
 
 // The model as it was before the change. A new one is compared with an empty one.
-fn earlier_version(viewer: Viewer, old_row: Private<Model>?, model: Model) -> Model {
+pub fn earlier_version(viewer: Viewer, old_row: Private<Model>?, model: Model) -> Model {
   match old_row {
     some(stored) => copy viewer.open(stored)
     none => Model { name: model.name, class_count: model.class_count }

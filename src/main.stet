@@ -5,6 +5,7 @@
 // - A fit misses or repeats a sample. `State.rules` keeps the counts right, by counts.stet.
 // - A reliability table miscounts. See the claims in reliability.stet.
 // - Probabilities don't add up, or the remainder goes astray. See the claims in renormalize.stet.
+// - A kept fit changes, or a dropped one stays. `State.rules` refuses that, by fit_rules.stet.
 // - A refit is lost. refits.stet saves it as a job, in the change that asks for it.
 // - A huge refit holds up another team's. workers.stet does fits in pieces, which take turns.
 // - A team reads another's data. Rows are Private, and the claim below limits who can open them.
@@ -28,6 +29,7 @@ import ./access
 import ./accounts
 import ./batches
 import ./cleanup
+import ./fits
 import ./keys
 import ./models
 import ./refits
@@ -50,6 +52,7 @@ fn add_routes(edit router: http.Router<Text>) {
   // These take a session ("_") or an API key.
   router.with(http.Options { caller_kinds: ["_", "key"] }, group => {
     models.add_routes(edit group)
+    fits.add_routes(edit group)
     group.with(http.Options { max_body: 12 << 20, cpu: 2s }, bulk => {
       batches.add_routes(edit bulk)
       results.add_routes(edit bulk)

@@ -2,6 +2,8 @@
 // and never change.
 import error
 import json { Json }
+import server/store
+import ./fit_numbers { FitNumbers }
 import ./isotonic { IsotonicMap }
 import ./pooling { Observation }
 import ./reliability
@@ -20,9 +22,37 @@ pub data Model {
   class_count: ClassCount,
   sample_count: Size = 0,
   requested_count: Size = 0,  // how many of the samples the team has asked to have fitted
-  fitted_count: Size = 0,     // how many the current fit was made from
+  fitted_count: Size = 0,     // how many the latest fit was made from
   quota_used: Size = 0,       // in scores
+  fits: FitNumbers = FitNumbers(),
 } where fitted_count <= requested_count <= sample_count
+
+pub Model is store.Row {
+  version = 2
+  fn upgrade(take old: ModelV1) -> Model {
+    Model {
+      name: old.name,
+      class_count: old.class_count,
+      sample_count: old.sample_count,
+      requested_count: old.requested_count,
+      fitted_count: old.fitted_count,
+      quota_used: old.quota_used,
+      fits: FitNumbers(latest: if old.fitted_count == 0 { 0 } else { 1 }),
+    }
+  }
+}
+
+// A model as it was saved before fits had numbers, when it kept just one.
+data ModelV1 {
+  name: ModelName,
+  class_count: ClassCount,
+  sample_count: Size = 0,
+  requested_count: Size = 0,
+  fitted_count: Size = 0,
+  quota_used: Size = 0,
+} where fitted_count <= requested_count <= sample_count
+
+pub ModelV1 is store.Row
 
 pub fn Model.is_fitting(self) -> Bool { @fitted_count < @requested_count }
 
@@ -54,7 +84,12 @@ pub data Column { observations: List<Observation> }
 pub fn Column.quota_used(self) -> Size { max(@observations.size, min_charged_samples) }
 
 // A map for each class and their reliability, made from the model's first `sample_count` samples.
-pub data Fit { sample_count: Size, maps: List<IsotonicMap>, reliability: reliability.Table }
+pub data Fit {
+  sample_count: Size,
+  maps: List<IsotonicMap>,
+  reliability: reliability.Table,
+  number: Int = 1,  // Set as it's saved. One from before fits had numbers is fit 1.
+}
 
 // The saved job that makes a Fit.
 pub data Refit { team: Text, model: Text }

@@ -17,14 +17,18 @@ pub fn add_routes(edit router: http.Router<Text>) {
 }
 
 // Responses have their own type, so that a field added to the stored Model isn't sent by accident.
-data ModelView is Json {
+data ModelView {
   id: Text,
   name: Text,
   classes: Int,
   samples: Int,
   fitted_samples: Int,
   status: Status,
+  fit: Int?,
+  latest_fit: Int?,
 }
+
+ModelView is Json { writes_null = true }
 
 fn view(id: Str, model: Model) -> ModelView {
   ModelView {
@@ -34,6 +38,8 @@ fn view(id: Str, model: Model) -> ModelView {
     samples: model.sample_count,
     fitted_samples: model.fitted_count,
     status: model.status(),
+    fit: model.fits.in_use(),
+    latest_fit: if model.fits.latest == 0 { none } else { model.fits.latest },
   }
 }
 

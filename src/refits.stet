@@ -5,6 +5,7 @@ import server/http
 import server/jobs
 import server/saved_state { Operator, Tx }
 import ./access
+import ./kept_fits
 import ./model { Fit, Model, Refit }
 import ./state { State, database }
 import ./workers { Source }
@@ -70,8 +71,7 @@ fn save(edit state: State, edit tx: Tx, operator: Operator, refit: Refit, made: 
   tx.act_for(operator, refit.team)
   viewer = access.writer_for(tx)
   var model = viewer.model(state, refit.model)
-  model.fitted_count = fit.sample_count
+  kept_fits.add(edit state, viewer, refit.model, edit model, fit)
   if model.is_fitting() { add_job(edit tx, refit.model) }
   state.models.put(viewer.key(refit.model), viewer.own(model))
-  state.fits.put(viewer.key(refit.model), viewer.own(fit))
 }

@@ -19,7 +19,7 @@ data Query is Json { vectors: List<List<Number>> }
 data Answer is Json { fitted_samples: Int, results: List<Calibrated> }
 
 fn calibrate(caller: SignedIn<Text>, request: Request, id: Str, query: Query) -> Answer {
-  database.read(request, state => access.viewer_for(caller).read_fit(state, id, fit => {
+  database.read(request, state => access.viewer_for(caller).read_fit(state, id, none, fit => {
     vectors.check_count(query.vectors.size, fit.maps.size)
     var results = List<Calibrated>()
     for at, numbers in query.vectors {
@@ -32,7 +32,7 @@ fn calibrate(caller: SignedIn<Text>, request: Request, id: Str, query: Query) ->
 
 fn download_reliability(caller: SignedIn<Text>, request: Request, id: Str) -> Response {
   (bins, sample_count) = database.read(request, state => {
-    access.viewer_for(caller).read_fit(state, id, fit => (fit.reliability, fit.sample_count))
+    access.viewer_for(caller).read_fit(state, id, none, fit => (fit.reliability, fit.sample_count))
   })
 
   sheets.download("reliability.csv", bins.to_sheet()).header("x-fitted-samples", "{sample_count}")

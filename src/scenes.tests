@@ -39,3 +39,27 @@ pub fn upload(team: TestClient, model: Str, samples: [(List<F64>, Int)]) -> Repl
 pub fn await_fit(team: TestClient, model: Str) {
   expect becomes_true(15m, () => team.get(model).text_at("status") == "ready")
 }
+
+// Uploads a batch, and waits until it's fitted.
+pub fn fit_batch(team: TestClient, model: Str, samples: [(List<F64>, Int)]) -> Reply {
+  receipt = upload(team, model, samples)
+  expect receipt.status() == 201
+  await_fit(team, model)
+  receipt
+}
+
+// The numbers of the model's kept fits.
+pub fn kept_fits(team: TestClient, model: Str) -> List<Int> {
+  listed = team.get("{model}/fits")
+  List.filled_by(listed.int_at("fits.size"), at => listed.int_at("fits.{at}.fit"))
+}
+
+// Batches for a model of two classes. B is mislabeled.
+pub const batch_a: List<(List<F64>, Int)> = [
+  ([0.9, 0.1], 0),
+  ([0.6, 0.4], 0),
+  ([0.6, 0.4], 1),
+  ([0.2, 0.8], 1),
+]
+
+pub const batch_b: List<(List<F64>, Int)> = [([0.9, 0.1], 1), ([0.9, 0.1], 1)]

@@ -4,6 +4,7 @@ import server/saved_state { Tx }
 import server/store
 import ./access
 import ./counts
+import ./fit_rules
 import ./model { Column, Fit, Model }
 
 // A team is one account, so a team's id is its member id. Every key begins with it.
@@ -15,10 +16,13 @@ pub type State {
   // By team, model, class and the number of the batch's first sample.
   pub columns: store.Table<(Text, Text, Int, Int), Private<Column>, store.OnDisk> = store.Table(),
 
-  // By team and model. Only the latest fit is kept.
+  // The fit that's in use, by team and model.
   pub fits: store.Table<(Text, Text), Private<Fit>> = store.Table(),
 
-  // The deleted models that may still have columns, and when to remove some more.
+  // The other fits that are kept, by team, model and number.
+  pub spare_fits: store.Table<(Text, Text, Int), Private<Fit>, store.OnDisk> = store.Table(),
+
+  // The deleted models that may still have rows on disk, and when to remove some more.
   pub deleted_models: store.Table<(Text, Text), Moment, store.InMemory, DeletedIndexes> =
     store.Table(),
 }
@@ -44,14 +48,18 @@ pub const database = saved_state.Database<State>.new()
 const max_models_per_team = 100
 const max_scores_per_team = 100_000_000
 
-// The model is gone at once, and cleanup.stet removes its samples. One that has none isn't listed,
-// so that an upload never has a long list to go through before it finds some.
+// The model is gone at once, and cleanup.stet removes its samples and spare fits. One that has none
+// isn't listed, so that an upload never has a long list to go through before it finds some.
 pub fn State.remove_model(edit self, key: (Text, Text), now: Moment) {
   // A new table won't compile until it's listed here.
-  State { models: _, columns: _, fits: _, deleted_models: _ } = self
+  State { models: _, columns: _, fits: _, spare_fits: _, deleted_models: _ } = self
   @models.remove(key)
   @fits.remove(key)
-  if @columns.count_under(key) > 0 { @deleted_models.insert(key, now) }
+  if @has_rows_on_disk(key) { @deleted_models.insert(key, now) }
+}
+
+pub inline fn State.has_rows_on_disk(self, key: (Text, Text)) -> Bool {
+  @columns.count_under(key) > 0 or @spare_fits.count_under(key) > 0
 }
 
 // Deletes a removed team's data. The library calls it as that team.
@@ -65,7 +73,7 @@ pub State is saved_state.Stored {
 
   fn rules(before: State, after: State, edit tx: Tx) {
     // A new table won't compile until it's listed here.
-    State { models, columns, fits, deleted_models } = after
+    State { models, columns, fits, spare_fits, deleted_models } = after
 
     own_models = models.all_changes(before.models, ((team, _), _, row) => {
       team == tx.user_id and (row is none or row?.owner == team)
@@ -77,6 +85,9 @@ pub State is saved_state.Stored {
     own_fits = fits.all_changes(before.fits, ((team, id), _, row) => {
       team == tx.user_id and (row is none or (row?.owner == team and models.has((team, id))))
     })
+      and spare_fits.all_changes(before.spare_fits, ((team, id, _), _, row) => {
+        team == tx.user_id and (row is none or (row?.owner == team and models.has((team, id))))
+      })
 
     kept_own_fits = tx.keeps_rule("a team can change only its own models' fits", own_fits)
     proved require kept_own_fits
@@ -102,7 +113,7 @@ pub State is saved_state.Stored {
 
     listed_if_deleted = models.all_changes(before.models, (key, old_row, row) => match row {
       some(_) => old_row is not none or not deleted_models.has(key)
-      none => (deleted_models.has(key) or columns.count_under(key) == 0) and not fits.has(key)
+      none => (deleted_models.has(key) or not after.has_rows_on_disk(key)) and not fits.has(key)
     })
 
     kept_listed_if_deleted =
@@ -113,12 +124,12 @@ pub State is saved_state.Stored {
       before.deleted_models,
       (key, _, due) => match due {
         some(_) => not models.has(key)
-        none => columns.count_under(key) == 0
+        none => not after.has_rows_on_disk(key)
       },
     )
 
     kept_listed_until_clean = tx.keeps_rule(
-      "only a deleted model is listed, until its samples are gone",
+      "only a deleted model is listed, until its samples and fits are gone",
       listed_until_clean,
     )
     proved require kept_listed_until_clean
@@ -155,11 +166,22 @@ pub State is saved_state.Stored {
     kept_whole = tx.keeps_rule("a refit is of whole batches", whole)
     proved require kept_whole
 
-    agreed = counts.fits_match_models(viewer, before, after)
+    agreed = fit_rules.fits_match_models(viewer, before, after)
     kept_agreed = tx.keeps_rule("a model agrees with its fit", agreed)
     proved require kept_agreed
 
-    tx.guard_rule("a fit counts each sample once", counts.fits_are_complete(viewer, before, after))
+    unchanged = fit_rules.kept_fits_stay(viewer, before, after)
+    kept_unchanged = tx.keeps_rule("a fit stays the same while it's kept", unchanged)
+    proved require kept_unchanged
+
+    pruned = fit_rules.only_kept_fits_are_stored(viewer, before, after)
+    kept_pruned = tx.keeps_rule("only kept fits are stored", pruned)
+    proved require kept_pruned
+
+    tx.guard_rule(
+      "a fit counts each sample once",
+      fit_rules.fits_are_complete(viewer, before, after),
+    )
     tx.guard_rule(
       "a team stores no more while it has deleted samples",
       counts.deleted_samples_go_first(viewer, before, after),

@@ -3,6 +3,7 @@
 // can't stand in for it.
 
 import ./isotonic
+import ./kept_fits
 import ./pooling { Observation }
 import ./reliability
 
@@ -22,11 +23,14 @@ fn add_model(edit state: State, team: Str, id: Str) {
   state.models.put((team, id), Private(team, pets))
 }
 
-fn edit_model(edit state: State, change: fn(edit Model)) {
-  var model = access.writer_for(saved_state.fake_tx("ann", now)).model(state, "0") catch _ {
-    panic("Ann has a model")
-  }
+fn ann() -> access.Viewer { access.writer_for(saved_state.fake_tx("ann", now)) }
 
+fn anns_model(state: State) -> Model {
+  ann().model(state, "0") catch _ { panic("Ann has a model") }
+}
+
+fn edit_model(edit state: State, change: fn(edit Model)) {
+  var model = anns_model(state)
   change(edit model)
   state.models.put(anns, Private("ann", model))
 }
@@ -55,9 +59,27 @@ fn fit_of(sample_count: Size) -> Fit {
   Fit { sample_count, maps, reliability: reliability.tally(maps, columns) }
 }
 
-fn add_fit(edit state: State, fit: Fit, owner: Str = "ann") {
-  edit_model(edit state, model => model.fitted_count = fit.sample_count)
-  state.fits.put(anns, Private(owner, fit))
+fn add_fit(edit state: State, fit: Fit) {
+  var model = anns_model(state)
+  kept_fits.add(edit state, ann(), "0", edit model, fit)
+  state.models.put(anns, Private("ann", model))
+}
+
+fn put_spare(edit state: State, number: Int, fit: Fit, owner: Str = "ann") {
+  state.spare_fits.put(("ann", "0", number), Private(owner, Fit { ..fit, number }))
+}
+
+// Ann's model has had this many fits, each after a batch of one sample, and one more is waiting.
+fn with_fits(count: Size) -> State {
+  var state = State {}
+  add_model(edit state, "ann", "0")
+  for done in 0..count {
+    add_batch(edit state, done, 1)
+    add_fit(edit state, fit_of(done + 1))
+  }
+
+  add_batch(edit state, count, 1)
+  state
 }
 
 // Ann has one model, with a batch of two samples that's fitted, and one of three that's waiting.
@@ -105,7 +127,11 @@ test "a team can change only its own models' fits" {
   (rule, fit) = ("a team can change only its own models' fits", fit_of(5))
   expect broken("bo", in_use(), state => state.fits.put(anns, Private("ann", fit))) == rule
   expect broken("bo", in_use(), state => state.fits.remove(anns)) == rule
-  expect broken("ann", in_use(), state => add_fit(edit state, fit, owner: "bo")) == rule
+  expect broken("ann", in_use(), state => state.fits.put(anns, Private("bo", fit))) == rule
+  expect broken("bo", with_fits(2), state => put_spare(edit state, 1, fit)) == rule
+  expect broken("bo", with_fits(2), state => state.spare_fits.remove(("ann", "0", 1))) == rule
+  expect broken("ann", with_fits(2), state => put_spare(edit state, 1, fit, owner: "bo")) == rule
+  expect broken("ann", deleted(), state => put_spare(edit state, 1, fit)) == rule
   expect broken("ann", in_use(), state => state.fits.put(("ann", "1"), Private("ann", fit))) == rule
 }
 
@@ -134,8 +160,11 @@ test "deleting a model removes its fit, and lists it for cleanup" {
   })
 }
 
-test "only a deleted model is listed, until its samples are gone" {
-  rule = "only a deleted model is listed, until its samples are gone"
+test "only a deleted model is listed, until its samples and fits are gone" {
+  rule = "only a deleted model is listed, until its samples and fits are gone"
+  var with_spare = with_fits(2)
+  with_spare.remove_model(anns, now)
+  expect broken("ann", with_spare, finish_cleanup) == rule
   expect broken("ann", in_use(), state => state.deleted_models.put(anns, now)) == rule
   expect broken("ann", deleted(), state => state.deleted_models.remove(anns)) == rule
 }
@@ -230,10 +259,41 @@ test "a refit is of whole batches" {
 
 test "a model agrees with its fit" {
   rule = "a model agrees with its fit"
-  expect broken("ann", in_use(), state => state.fits.put(anns, Private("ann", fit_of(5)))) == rule
+  next = Fit { ..fit_of(5), number: 2 }
+  expect broken("ann", in_use(), state => state.fits.put(anns, Private("ann", next))) == rule
   expect broken("ann", in_use(), state => state.fits.remove(anns)) == rule
   expect rule
     == broken("ann", in_use(), state => edit_model(edit state, model => model.fitted_count = 5))
+  expect broken("ann", in_use(), state => edit_model(edit state, model => model.fits.add())) == rule
+  expect rule == broken("ann", in_use(), state => {
+    add_fit(edit state, next)
+    edit_model(edit state, model => model.fitted_count = 4)
+  })
+}
+
+test "a fit stays the same while it's kept" {
+  rule = "a fit stays the same while it's kept"
+  expect broken("ann", in_use(), state => state.fits.put(anns, Private("ann", fit_of(5)))) == rule
+  expect broken("ann", with_fits(2), state => put_spare(edit state, 1, fit_of(2))) == rule
+  expect broken("ann", with_fits(2), state => state.spare_fits.remove(("ann", "0", 1))) == rule
+
+  // The fit that was in use is lost or changed on its way to the disk.
+  expect rule == broken("ann", with_fits(2), state => {
+    add_fit(edit state, fit_of(3))
+    state.spare_fits.remove(("ann", "0", 2))
+    if each(true, false) { put_spare(edit state, 2, fit_of(1)) }
+  })
+}
+
+test "only kept fits are stored" {
+  rule = "only kept fits are stored"
+  expect broken("ann", with_fits(10), state => add_fit(edit state, fit_of(11))) is none
+  expect broken("ann", with_fits(11), state => put_spare(edit state, each(1, 12), fit_of(1)))
+    == rule
+  expect rule == broken("ann", with_fits(10), state => {
+    add_fit(edit state, fit_of(11))
+    put_spare(edit state, 1, fit_of(1))
+  })
 }
 
 test "a fit counts each sample once" {

@@ -1,0 +1,101 @@
+// What `State.rules` asks of a model's fits. Each function is about one change, by the viewer's
+// team. Together they keep the stored fits just those that the model's FitNumbers list, each as it
+// was made.
+import server/private_rows { Private }
+import ./access { Viewer }
+import ./counts { earlier_version, model_at }
+import ./millionths { one }
+import ./model { Fit }
+import ./state { State }
+
+// A model's `fitted_count` is its latest fit's count, and the fit in memory is the one in use.
+pub inline fn fits_match_models(viewer: Viewer, before: State, after: State) -> Bool {
+  models_match = after.models.all_changes(before.models, (key, old_row, row) => {
+    model = viewer.open(row else return true)
+    was = earlier_version(viewer, old_row, model)
+    counts_match = if model.fits.latest == was.fits.latest {
+      model.fitted_count == was.fitted_count
+    } else {
+      model.fits.latest == was.fits.latest + 1
+        and fit_at(viewer, after, key, model.fits.latest) is some(latest)
+        and viewer.open(latest).sample_count == model.fitted_count
+    }
+
+    counts_match
+      and (model.fits.in_use() == was.fits.in_use() or uses_right_fit(viewer, after, key))
+  })
+
+  models_match
+    and after.fits.all_changes(before.fits, (key, _, _) => uses_right_fit(viewer, after, key))
+}
+
+fn uses_right_fit(viewer: Viewer, state: State, key: (Text, Text)) -> Bool {
+  viewer.fit_in_memory(state, key) == model_at(viewer, state, key)?.fits.in_use()
+}
+
+// A fit may move between the two tables, but its number finds the same fit while it's kept.
+pub inline fn kept_fits_stay(viewer: Viewer, before: State, after: State) -> Bool {
+  used_ones_stay = after.fits.all_changes(before.fits, (key, old_row, row) => {
+    (old_row is not some(left) or stays(viewer, before, after, key, viewer.open(left).number))
+      and (row is not some(came) or stays(viewer, before, after, key, viewer.open(came).number))
+  })
+
+  used_ones_stay and after.spare_fits.all_changes(before.spare_fits, ((team, id, number), _, _) => {
+    stays(viewer, before, after, (team, id), number)
+  })
+}
+
+fn stays(viewer: Viewer, before: State, after: State, key: (Text, Text), number: Int) -> Bool {
+  model = model_at(viewer, after, key) else return true
+  was = earlier_version(viewer, before.models.get(key), model)
+  not model.fits.keeps(number)
+    or number > was.fits.latest
+    or fit_at(viewer, after, key, number) == fit_at(viewer, before, key, number)
+}
+
+// A spare is saved under its own number and only if it's kept, and is removed when it's dropped.
+pub inline fn only_kept_fits_are_stored(viewer: Viewer, before: State, after: State) -> Bool {
+  added_are_kept = after.spare_fits.all_changes(before.spare_fits, ((team, id, number), _, row) => {
+    fit = viewer.open(row else return true)
+    model = model_at(viewer, after, (team, id)) else return false
+    fit.number == number and model.fits.keeps(number)
+  })
+
+  added_are_kept and after.models.all_changes(before.models, ((team, id), old_row, row) => {
+    model = viewer.open(row else return true)
+    was = earlier_version(viewer, old_row, model)
+    was.fits.kept().all(number => {
+      model.fits.keeps(number) or not after.spare_fits.has((team, id, number))
+    })
+  })
+}
+
+// A new fit is of more samples than the last, and its table has counted each of them once.
+pub inline fn fits_are_complete(viewer: Viewer, before: State, after: State) -> Bool {
+  after.models.all_changes(before.models, (key, old_row, row) => {
+    model = viewer.open(row else return true)
+    was = earlier_version(viewer, old_row, model)
+    if model.fits.latest == was.fits.latest { return true }
+    stored = fit_at(viewer, after, key, model.fits.latest) else return false
+    fit = viewer.open(stored)
+    fit.sample_count > was.fitted_count and is_complete(fit, model.class_count)
+  })
+}
+
+// Each sample is in one bin of each class, has one label, and has probabilities that add up to one.
+fn is_complete(fit: Fit, class_count: Int) -> Bool {
+  by_class = fit.reliability.bins
+  fit.maps.size == class_count
+    and by_class.size == class_count
+    and by_class.all(bins => bins.sum(bin => bin.samples) == fit.sample_count)
+    and by_class.sum(bins => bins.sum(bin => bin.positives)) == fit.sample_count
+    and by_class.sum(bins => bins.sum(bin => bin.total_predicted)) == fit.sample_count * one
+}
+
+fn fit_at(viewer: Viewer, state: State, key: (Text, Text), number: Int) -> Private<Fit>? {
+  if viewer.fit_in_memory(state, key) == number {
+    state.fits.get(key)
+  } else {
+    state.spare_fits.get((key.0, key.1, number))
+  }
+}
