@@ -12,6 +12,7 @@ fn set_up_team(name: Str) -> Customer {
   _ = owner.post("{model}/batches", `{"samples":[{"scores":[1,2],"label":0}],"refit":false}`)
   await_fit(owner, model)
   _ = owner.post("{model}/calibrate", `{"vectors":[[0.3,0.7],[2,0.5]]}`)
+  _ = owner.post("{model}/calibrate", `{"vectors":[[0.3,0.7]],"fit":1}`)
   Customer {
     people: [owner, pipeline_of(owner, name)],
     leavers: [(spare, spare.new_request("POST", "/logout", ""))],

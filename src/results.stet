@@ -1,4 +1,4 @@
-// The routes that use a model's latest fit.
+// The routes that use one of a model's fits.
 import json { Json }
 import server/http { Request, Response, SignedIn }
 import server/sheets
@@ -7,33 +7,47 @@ import ./access
 import ./calibrated { Calibrated }
 import ./state { database }
 import ./vectors { Number }
+import ./whole_number
 
 pub fn add_routes(edit router: http.Router<Text>) {
   router.read("POST /models/:id/calibrate", calibrate)
   router.read("GET /models/:id/reliability.csv", download_reliability)
 }
 
-data Query is Json { vectors: List<List<Number>> }
+data Query is Json { vectors: List<List<Number>>, fit: json.RawJson? }
 
-// `fitted_samples` says which fit gave these results.
-data Answer is Json { fitted_samples: Int, results: List<Calibrated> }
+data Answer is Json { fit: Int, fitted_samples: Int, results: List<Calibrated> }
 
 fn calibrate(caller: SignedIn<Text>, request: Request, id: Str, query: Query) -> Answer {
-  database.read(request, state => access.viewer_for(caller).read_fit(state, id, none, fit => {
+  named = query.fit.map(sent => whole_number.read("fit", sent.text()))
+  database.read(request, state => access.viewer_for(caller).read_fit(state, id, named, fit => {
     vectors.check_count(query.vectors.size, fit.maps.size)
     var results = List<Calibrated>()
     for at, numbers in query.vectors {
       results.push(calibrated.calibrate(fit.maps, vectors.read(numbers, at, fit.maps.size)))
     }
 
-    Answer { fitted_samples: fit.sample_count, results }
+    Answer { fit: fit.number, fitted_samples: fit.sample_count, results }
   }))
 }
 
-fn download_reliability(caller: SignedIn<Text>, request: Request, id: Str) -> Response {
-  (bins, sample_count) = database.read(request, state => {
-    access.viewer_for(caller).read_fit(state, id, none, fit => (fit.reliability, fit.sample_count))
+// An empty `?fit=` is refused, so that a client's unset variable can't get it another fit.
+data WhichFit { fit: Text? }
+WhichFit is http.Query { null_is_none = false }
+
+fn download_reliability(
+  caller: SignedIn<Text>,
+  request: Request,
+  id: Str,
+  which: WhichFit,
+) -> Response {
+  named = which.fit.map(sent => whole_number.read("fit", sent))
+  (bins, number, sample_count) = database.read(request, state => {
+    viewer = access.viewer_for(caller)
+    viewer.read_fit(state, id, named, fit => (fit.reliability, fit.number, fit.sample_count))
   })
 
-  sheets.download("reliability.csv", bins.to_sheet()).header("x-fitted-samples", "{sample_count}")
+  sheets.download("reliability.csv", bins.to_sheet())
+    .header("x-fit", "{number}")
+    .header("x-fitted-samples", "{sample_count}")
 }

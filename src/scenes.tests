@@ -63,3 +63,17 @@ pub const batch_a: List<(List<F64>, Int)> = [
 ]
 
 pub const batch_b: List<(List<F64>, Int)> = [([0.9, 0.1], 1), ([0.9, 0.1], 1)]
+pub const batch_c: List<(List<F64>, Int)> = [([0.6, 0.4], 0), ([0.6, 0.4], 0)]
+
+// Calibrates the vector [0.6, 0.4]. `fit` is the JSON that names a fit, if there is any.
+pub fn calibrate(team: TestClient, model: Str, fit: Str? = none) -> Reply {
+  naming = if fit is some(sent) { `,"fit":` + sent } else { "" }
+  team.post("{model}/calibrate", `{"vectors":[[0.6,0.4]]` + naming + "}")
+}
+
+// The fit that answered, its sample count and its probabilities.
+pub fn answer_of(reply: Reply) -> (Int, Int, Text) {
+  (reply.int_at("fit"), reply.int_at("fitted_samples"), reply.json_at("results.0.probabilities"))
+}
+
+pub fn refusal_of(reply: Reply) -> Text { "{reply.status()} {reply.text_at("error")}" }
