@@ -69,9 +69,13 @@ pub fn Viewer.read_fit<R: Owned>(
   if not state.models.has(key) { fail error.not_found() }
   if named is some(number) and @fit_in_memory(state, key) != number {
     return state.spare_fits.read((@team(), id, number), stored => use(@open(stored)))
-      else fail error.new(404, "this model keeps no such fit", code: "no_fit")
+      else fail no_fit()
   }
 
   state.fits.read(key, stored => use(@open(stored)))
     else fail error.conflict("this model hasn't been fitted yet", code: "not_fitted")
+}
+
+pub fn no_fit() -> error.Error {
+  error.new(404, "this model keeps no such fit", code: "no_fit")
 }

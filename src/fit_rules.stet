@@ -5,7 +5,7 @@ import server/private_rows { Private }
 import ./access { Viewer }
 import ./counts { earlier_version, model_at }
 import ./millionths { one }
-import ./model { Fit }
+import ./model { Fit, Model }
 import ./state { State }
 
 // A model's `fitted_count` is its latest fit's count, and the fit in memory is the one in use.
@@ -67,6 +67,17 @@ pub inline fn only_kept_fits_are_stored(viewer: Viewer, before: State, after: St
     was.fits.kept().all(number => {
       model.fits.keeps(number) or not after.spare_fits.has((team, id, number))
     })
+  })
+}
+
+// A change that pins or unpins does nothing else to the model, so no upload or refit can move a
+// pin.
+pub inline fn pins_move_alone(viewer: Viewer, before: State, after: State) -> Bool {
+  after.models.all_changes(before.models, (_, old_row, row) => {
+    model = viewer.open(row else return true)
+    was = earlier_version(viewer, old_row, model)
+    (model.fits.pins == was.fits.pins and model.fits.is_pinned == was.fits.is_pinned)
+      or (model.fits.latest == was.fits.latest and model == Model { ..was, fits: model.fits })
   })
 }
 

@@ -1,11 +1,18 @@
-// The routes for a model's kept fits.
+// The routes for a model's kept fits, and for pinning one.
 import json { Json }
-import server/http { Request, SignedIn }
+import server/http { Request, Response, SignedIn }
 import server/verbs { Verbs }
 import ./access
+import ./kept_fits
+import ./models
 import ./state { database }
+import ./whole_number
 
-pub fn add_routes(edit router: http.Router<Text>) { router.read("GET /models/:id/fits", list) }
+pub fn add_routes(edit router: http.Router<Text>) {
+  router.read("GET /models/:id/fits", list)
+  router.write("PUT /models/:id/pin", pin)
+  router.write("DELETE /models/:id/pin", unpin)
+}
 
 data FitView is Json { fit: Int, samples: Int }
 data FitList is Json { fits: List<FitView> }
@@ -21,5 +28,32 @@ fn list(caller: SignedIn<Text>, request: Request, id: Str) -> FitList {
         })
       }),
     }
+  })
+}
+
+data Pin is Json { fit: json.RawJson }
+
+fn pin(caller: SignedIn<Text>, request: Request, id: Str, wanted: Pin) -> Response {
+  number = whole_number.read("fit", wanted.fit.text())
+  database.write(request, caller, (state, tx) => {
+    viewer = access.writer_for(tx)
+    var model = viewer.model(state, id)
+    was = model.fits
+    if not model.fits.pin(number) { fail access.no_fit() }
+    kept_fits.follow_pin(edit state, viewer, id, was, model.fits)
+    state.models.put(viewer.key(id), viewer.own(model))
+    http.json_of(200, models.view(id, model))
+  })
+}
+
+fn unpin(caller: SignedIn<Text>, request: Request, id: Str) -> Response {
+  database.write(request, caller, (state, tx) => {
+    viewer = access.writer_for(tx)
+    var model = viewer.model(state, id)
+    was = model.fits
+    model.fits.unpin()
+    kept_fits.follow_pin(edit state, viewer, id, was, model.fits)
+    state.models.put(viewer.key(id), viewer.own(model))
+    http.json_of(200, models.view(id, model))
   })
 }

@@ -12,8 +12,24 @@ pub fn add(edit state: State, viewer: Viewer, id: Str, edit model: Model, take f
   model.fits.add()
   model.fitted_count = fit.sample_count
   fit.number = model.fits.latest
-  put_in_use(edit state, viewer, id, fit)
+  if model.fits.is_pinned {
+    state.spare_fits.insert((viewer.team(), id, model.fits.latest), viewer.own(fit))
+  } else {
+    put_in_use(edit state, viewer, id, fit)
+  }
+
   remove_dropped(edit state, viewer, id, was, model.fits)
+}
+
+// Moves and drops the model's fits, after one has been pinned or unpinned.
+pub fn follow_pin(edit state: State, viewer: Viewer, id: Str, was: FitNumbers, now: FitNumbers) {
+  if now.in_use() is some(number) and was.in_use() != number {
+    spare = state.spare_fits.get((viewer.team(), id, number)) else panic("a kept fit is stored")
+    state.spare_fits.remove((viewer.team(), id, number))
+    put_in_use(edit state, viewer, id, viewer.open(spare))
+  }
+
+  remove_dropped(edit state, viewer, id, was, now)
 }
 
 // The fit that was in use becomes a spare.

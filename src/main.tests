@@ -13,6 +13,7 @@ fn set_up_team(name: Str) -> Customer {
   await_fit(owner, model)
   _ = owner.post("{model}/calibrate", `{"vectors":[[0.3,0.7],[2,0.5]]}`)
   _ = owner.post("{model}/calibrate", `{"vectors":[[0.3,0.7]],"fit":1}`)
+  _ = owner.put("{model}/pin", `{"fit":1}`)
   Customer {
     people: [owner, pipeline_of(owner, name)],
     leavers: [(spare, spare.new_request("POST", "/logout", ""))],

@@ -17,7 +17,7 @@ pub fn add_routes(edit router: http.Router<Text>) {
 }
 
 // Responses have their own type, so that a field added to the stored Model isn't sent by accident.
-data ModelView {
+pub data ModelView {
   id: Text,
   name: Text,
   classes: Int,
@@ -26,11 +26,12 @@ data ModelView {
   status: Status,
   fit: Int?,
   latest_fit: Int?,
+  pinned: Bool,
 }
 
-ModelView is Json { writes_null = true }
+pub ModelView is Json { writes_null = true }
 
-fn view(id: Str, model: Model) -> ModelView {
+pub fn view(id: Str, model: Model) -> ModelView {
   ModelView {
     id,
     name: model.name,
@@ -40,6 +41,7 @@ fn view(id: Str, model: Model) -> ModelView {
     status: model.status(),
     fit: model.fits.in_use(),
     latest_fit: if model.fits.latest == 0 { none } else { model.fits.latest },
+    pinned: model.fits.is_pinned,
   }
 }
 

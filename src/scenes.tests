@@ -77,3 +77,7 @@ pub fn answer_of(reply: Reply) -> (Int, Int, Text) {
 }
 
 pub fn refusal_of(reply: Reply) -> Text { "{reply.status()} {reply.text_at("error")}" }
+
+pub fn pin_fit(team: TestClient, model: Str, fit: Int) -> Reply {
+  team.put("{model}/pin", json.object().put("fit", fit).finish())
+}

@@ -178,6 +178,10 @@ pub State is saved_state.Stored {
     kept_pruned = tx.keeps_rule("only kept fits are stored", pruned)
     proved require kept_pruned
 
+    steady = fit_rules.pins_move_alone(viewer, before, after)
+    kept_steady = tx.keeps_rule("a pin changes only by itself", steady)
+    proved require kept_steady
+
     tx.guard_rule(
       "a fit counts each sample once",
       fit_rules.fits_are_complete(viewer, before, after),

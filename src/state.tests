@@ -296,6 +296,28 @@ test "only kept fits are stored" {
   })
 }
 
+fn pin(edit state: State, number: Int) {
+  was = anns_model(state).fits
+  edit_model(edit state, model => { expect model.fits.pin(number) })
+  kept_fits.follow_pin(edit state, ann(), "0", was, anns_model(state).fits)
+}
+
+test "a pinned fit is the one in memory" {
+  expect broken("ann", with_fits(2), state => pin(edit state, 1)) is none
+  expect "a model agrees with its fit"
+    == broken("ann", with_fits(2), state => edit_model(edit state, model => _ = model.fits.pin(1)))
+}
+
+test "a pin changes only by itself" {
+  var pinned = with_fits(2)
+  pin(edit pinned, 2)
+  expect broken("ann", pinned, state => add_fit(edit state, fit_of(3))) is none
+  expect "a pin changes only by itself" == broken("ann", pinned, state => {
+    edit_model(edit state, model => model.fits.unpin())
+    if each(true, false) { add_batch(edit state, 3, 1) } else { add_fit(edit state, fit_of(3)) }
+  })
+}
+
 test "a fit counts each sample once" {
   rule = "a fit counts each sample once"
   expect broken("ann", in_use(), state => add_fit(edit state, fit_of(1))) == rule
