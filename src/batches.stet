@@ -1,4 +1,5 @@
-// Uploading labeled batches.
+// Uploading and listing labeled batches. A batch's number is one more than its first sample's, so
+// the columns' keys are all that's needed to find it.
 import error
 import json { Json }
 import server/http { Created, Reply, Request, Response, SignedIn }
@@ -11,9 +12,11 @@ import ./refits
 import ./score
 import ./state { State, database }
 import ./vectors { Number }
+import ./whole_number
 
 pub fn add_routes(edit router: http.Router<Text>) {
   router.write("POST /models/:id/batches", upload)
+  router.read("GET /models/:id/batches", list)
 }
 
 // `label` is the index of the true class.
@@ -23,7 +26,7 @@ type Samples = List<Sample> where not it.is_empty(), "can't be empty"
 // With `refit: false`, a backlog can be loaded without changing any answers partway through.
 data Batch is Json { samples: Samples, refit: Bool = true }
 
-data Receipt is Json { added: Int, samples: Int }
+data Receipt is Json { batch: Int, added: Int, samples: Int }
 
 fn upload(caller: SignedIn<Text>, request: Request, id: Str, batch: Batch) -> Response {
   // A model's classes never change, so this needn't keep other writers waiting.
@@ -33,12 +36,14 @@ fn upload(caller: SignedIn<Text>, request: Request, id: Str, batch: Batch) -> Re
   database.write(request, caller, (state, tx) => {
     viewer = access.writer_for(tx)
     var model = viewer.model(state, id)
+    number = model.sample_count + 1
     store_columns(edit state, viewer, id, model, columns, batch.samples.size)
     model.add_batch(batch.samples.size)
     if batch.refit { refits.request(edit tx, id, edit model) }
     state.models.put(viewer.key(id), viewer.own(model))
     cleanup.make_room(edit state, edit tx, columns.sum(column => column.quota_used()))
-    Created(Receipt { added: batch.samples.size, samples: model.sample_count }).respond()
+    Created(Receipt { batch: number, added: batch.samples.size, samples: model.sample_count })
+      .respond()
   })
 }
 
@@ -114,4 +119,27 @@ fn to_columns(samples: [Sample], class_count: Size) -> List<Column> {
   }
 
   columns
+}
+
+const batches_per_page = 1_000
+
+data Page is http.Query { after: Text? }
+data BatchView is Json { batch: Int, samples: Int }
+data BatchList is Json { batches: List<BatchView> }
+
+fn list(caller: SignedIn<Text>, request: Request, id: Str, page: Page) -> BatchList {
+  after = whole_number.read("after", page.after else "0")
+  database.read(request, state => {
+    viewer = access.viewer_for(caller)
+    _ = viewer.model(state, id)  // A deleted model may still have columns.
+
+    // Each batch has one column of class 0.
+    rows = state.columns.all().under((viewer.team(), id, 0)).from((viewer.team(), id, 0, after))
+    BatchList {
+      batches: rows.limit(batches_per_page).map(row => BatchView {
+        batch: row.key().3 + 1,
+        samples: row.read(stored => viewer.open(stored).observations.size),
+      }),
+    }
+  })
 }

@@ -1,6 +1,6 @@
 import tasks
 import server/scenarios { TestClient }
-import ./scenes { create_model, sign_up, with_server }
+import ./scenes { batch_a, batch_b, batches_of, create_model, sign_up, with_server }
 
 test "each class sees its own scores, and is positive where it's the label" {
   samples = [Sample { scores: [0.5, -2.0], label: 1 }, Sample { scores: [3.0, 4.0], label: 0 }]
@@ -56,5 +56,38 @@ test "whatever fails, an accepted batch is kept and a retry doesn't add it twice
     retries = tasks.map_index(3, key => upload_once(ann, model, key))
     expect retries.map(reply => reply.int_at("samples")).sorted() == [1, 2, 3]
     expect ann.get(model).int_at("samples") == 3
+    expect batches_of(ann, model) == retries.map(reply => (reply.int_at("batch"), 1)).sorted()
+  })
+}
+
+test "batches are listed oldest first, under the numbers on their receipts" with scenarios {
+  with_server(() => {
+    ann = sign_up("ann")
+    model = create_model(ann, 2)
+    expect ann.get("{model}/batches").body == `{"batches":[]}`
+    a = scenes.upload(ann, model, batch_a).int_at("batch")
+    b = scenes.upload(ann, model, batch_b).int_at("batch")
+    expect 0 < a < b
+
+    expect batches_of(ann, model, each("", "?after=", "?after=0", "?after=-1")) == [(a, 4), (b, 2)]
+    expect batches_of(ann, model, "?after={a}") == [(b, 2)]
+    expect batches_of(ann, model, "?after={b}").is_empty()
+    expect batches_of(ann, model, "?after=99999999999999999999").is_empty()
+    expect ann.get("{model}/batches?after=x").status() == 400
+
+    expect ann.delete(model).status() == 204
+    expect ann.get("{model}/batches").status() == 404
+  })
+}
+
+test "a page has at most 1,000 batches" with scenarios {
+  set_time_limit(120s)
+  with_server(() => {
+    ann = sign_up("ann")
+    model = create_model(ann, 2)
+    held = `{"samples":[{"scores":[1,2],"label":0}],"refit":false}`
+    all = List.filled_by(1_001, _ => (ann.post("{model}/batches", held).int_at("batch"), 1))
+    expect batches_of(ann, model) == all[..1_000]
+    expect batches_of(ann, model, "?after={all[999].0}") == all[1_000..]
   })
 }

@@ -81,3 +81,14 @@ pub fn refusal_of(reply: Reply) -> Text { "{reply.status()} {reply.text_at("erro
 pub fn pin_fit(team: TestClient, model: Str, fit: Int) -> Reply {
   team.put("{model}/pin", json.object().put("fit", fit).finish())
 }
+
+// Each listed batch's number and size.
+pub fn batches_of(team: TestClient, model: Str, query: Str = "") -> List<(Int, Int)> {
+  listed = json.parse(team.get("{model}/batches{query}").body)
+  var batches = List<(Int, Int)>()
+  for item in listed.at("batches").items() {
+    batches.push((item.at("batch").int(), item.at("samples").int()))
+  }
+
+  batches
+}
