@@ -1,5 +1,5 @@
-// Uploading and listing labeled batches. A batch's number is one more than its first sample's, so
-// the columns' keys are all that's needed to find it.
+// Uploading, listing and withdrawing labeled batches. A batch's number is one more than its first
+// sample's, so the columns' keys are all that's needed to find it.
 import error
 import json { Json }
 import server/http { Created, Reply, Request, Response, SignedIn }
@@ -17,6 +17,7 @@ import ./whole_number
 pub fn add_routes(edit router: http.Router<Text>) {
   router.write("POST /models/:id/batches", upload)
   router.read("GET /models/:id/batches", list)
+  router.write("DELETE /models/:id/batches/:batch", withdraw)
 }
 
 // `label` is the index of the true class.
@@ -36,7 +37,7 @@ fn upload(caller: SignedIn<Text>, request: Request, id: Str, batch: Batch) -> Re
   database.write(request, caller, (state, tx) => {
     viewer = access.writer_for(tx)
     var model = viewer.model(state, id)
-    number = model.sample_count + 1
+    number = model.uploaded_count() + 1
     store_columns(edit state, viewer, id, model, columns, batch.samples.size)
     model.add_batch(batch.samples.size)
     if batch.refit { refits.request(edit tx, id, edit model) }
@@ -59,7 +60,7 @@ fn store_columns(
   require columns.size == model.class_count
   require every column in columns { column.observations.size == size }
   claim every class in 0..model.class_count {
-    state.columns.row((viewer.team(), id, class, model.sample_count)) is not none
+    state.columns.row((viewer.team(), id, class, model.uploaded_count())) is not none
   }
 
   claim every key: (Text, Text, Int, Int) {
@@ -67,7 +68,7 @@ fn store_columns(
       or (key.0 == viewer.team()
         and key.1 == id
         and 0 <= key.2 < model.class_count
-        and key.3 == model.sample_count
+        and key.3 == model.uploaded_count()
         and (old state).columns.row(key) is none
         and state.columns.row(key) is some(added)
         and added.owner == viewer.team()
@@ -75,7 +76,7 @@ fn store_columns(
   }
 
   for class, column in columns {
-    state.columns.insert((viewer.team(), id, class, model.sample_count), viewer.own(column))
+    state.columns.insert((viewer.team(), id, class, model.uploaded_count()), viewer.own(column))
   }
 }
 
@@ -142,4 +143,44 @@ fn list(caller: SignedIn<Text>, request: Request, id: Str, page: Page) -> BatchL
       }),
     }
   })
+}
+
+fn withdraw(caller: SignedIn<Text>, request: Request, id: Str, batch: Str) -> Response {
+  database.write(request, caller, (state, tx) => {
+    viewer = access.writer_for(tx)
+    var model = viewer.model(state, id)
+    number = whole_number.parse(batch) else fail no_batch()
+    if number < 1 { fail no_batch() }
+    size = column_size(state, viewer, id, 0, number - 1) else fail no_batch()
+    refits.request_without(edit tx, id, edit model, size)
+    remove_columns(edit state, viewer, id, model.class_count, number - 1, size)
+    state.models.put(viewer.key(id), viewer.own(model))
+    http.empty(204)
+  })
+}
+
+fn no_batch() -> error.Error {
+  error.new(404, "this model has no such batch", code: "no_batch")
+}
+
+fn column_size(state: State, viewer: Viewer, id: Str, class: Int, first: Int) -> Size? {
+  state.columns.read(
+    (viewer.team(), id, class, first),
+    stored => viewer.open(stored).observations.size,
+  )
+}
+
+// A batch is no larger than a step of cleanup.stet, so all of it goes at once.
+fn remove_columns(
+  edit state: State,
+  viewer: Viewer,
+  id: Str,
+  class_count: Size,
+  first: Int,
+  size: Size,
+) {
+  for class in 0..class_count {
+    if column_size(state, viewer, id, class, first) != size { panic("each class has each sample") }
+    state.columns.remove((viewer.team(), id, class, first))
+  }
 }

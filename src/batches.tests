@@ -1,6 +1,9 @@
 import tasks
 import server/scenarios { TestClient }
-import ./scenes { batch_a, batch_b, batches_of, create_model, sign_up, with_server }
+import ./scenes {
+  answer_of, await_fit, batch_a, batch_b, batch_c, batches_of, calibrate, create_model, fit_batch,
+  refusal_of, sign_up, with_server, withdraw_batch,
+}
 
 test "each class sees its own scores, and is positive where it's the label" {
   samples = [Sample { scores: [0.5, -2.0], label: 1 }, Sample { scores: [3.0, 4.0], label: 0 }]
@@ -89,5 +92,40 @@ test "a page has at most 1,000 batches" with scenarios {
     all = List.filled_by(1_001, _ => (ann.post("{model}/batches", held).int_at("batch"), 1))
     expect batches_of(ann, model) == all[..1_000]
     expect batches_of(ann, model, "?after={all[999].0}") == all[1_000..]
+  })
+}
+
+test "a withdrawal refits all that's left, and the last batch can't be withdrawn" with scenarios {
+  with_server(() => {
+    ann = sign_up("ann")
+    model = create_model(ann, 2)
+    a = fit_batch(ann, model, batch_a)
+    expect refusal_of(withdraw_batch(ann, model, a)) == "409 last_batch"
+    for unknown in ["0", "2", "5", "-1", "x", "99999999999999999999", "-99999999999999999999"] {
+      expect refusal_of(ann.delete("{model}/batches/{unknown}")) == "404 no_batch"
+    }
+
+    held =
+      `{"samples":[{"scores":[0.6,0.4],"label":0},{"scores":[0.6,0.4],"label":0}],"refit":false}`
+    c = ann.post("{model}/batches", held)
+    expect withdraw_batch(ann, model, a).status() == 204
+    expect ann.get(model).int_at("samples") == 2
+    await_fit(ann, model)
+    expect answer_of(calibrate(ann, model)) == (2, 2, "[1000000,0]")
+    expect refusal_of(withdraw_batch(ann, model, a)) == "404 no_batch"
+    expect refusal_of(withdraw_batch(ann, model, c)) == "409 last_batch"
+  })
+}
+
+test "the newest batch's number isn't reused once it's withdrawn" with scenarios {
+  with_server(() => {
+    ann = sign_up("ann")
+    model = create_model(ann, 2)
+    (a, b) = (fit_batch(ann, model, batch_a), fit_batch(ann, model, batch_b))
+    expect withdraw_batch(ann, model, b).status() == 204
+    c = fit_batch(ann, model, batch_c).int_at("batch")
+    expect c > b.int_at("batch")
+    expect batches_of(ann, model) == [(a.int_at("batch"), 4), (c, 2)]
+    expect batches_of(ann, model, "?after={b.int_at("batch")}") == [(c, 2)]
   })
 }

@@ -1,22 +1,26 @@
 // What `State.rules` asks of a model's counts and its columns. Each function is about one
-// change, by the viewer's team. Together they keep each class's columns a chain from sample 0 to
-// the model's `sample_count`, with no gap or overlap, and that chain is what a fit reads.
+// change, by the viewer's team. Together they keep each class's columns a chain of the model's
+// `sample_count` samples, with no overlap, and gaps only where a batch was withdrawn. That chain is
+// what a fit reads.
 import server/private_rows { Private }
 import ./access { Viewer }
 import ./model { Model }
 import ./state { State }
 
-// A model keeps its classes and its samples, and when it gains samples, every class gets a column.
+// A model keeps its classes, and its samples unless they're withdrawn, and when it gains samples,
+// every class gets a column.
 pub inline fn samples_are_stored(viewer: Viewer, before: State, after: State) -> Bool {
   after.models.all_changes(before.models, ((team, id), old_row, row) => {
     model = viewer.open(row else return true)
     was = earlier_version(viewer, old_row, model)
-    if model.class_count != was.class_count or model.sample_count < was.sample_count {
+    if model.class_count != was.class_count
+        or model.uploaded_count() < was.uploaded_count()
+        or model.withdrawn_count < was.withdrawn_count {
       return false
     }
 
-    model.sample_count == was.sample_count or every class in 0..model.class_count {
-      after.columns.has((team, id, class, was.sample_count))
+    model.uploaded_count() == was.uploaded_count() or every class in 0..model.class_count {
+      after.columns.has((team, id, class, was.uploaded_count()))
     }
   })
 }
@@ -29,16 +33,46 @@ pub inline fn columns_are_counted(viewer: Viewer, before: State, after: State) -
     was = earlier_version(viewer, before.models.get((team, id)), model)
     0 <= class < model.class_count
       and size >= 1
-      and first == was.sample_count
-      and size == model.sample_count - was.sample_count
+      and first == was.uploaded_count()
+      and size == model.uploaded_count() - was.uploaded_count()
   })
 }
 
+// A model loses columns only in a withdrawal, which takes one batch from every class, and counts
+// just that batch's samples as withdrawn.
+pub inline fn withdrawals_are_whole(viewer: Viewer, before: State, after: State) -> Bool {
+  takes_one_batch = after.models.all_changes(before.models, ((team, id), old_row, row) => {
+    model = viewer.open(row else return true)
+    was = earlier_version(viewer, old_row, model)
+    model.withdrawn_count == was.withdrawn_count
+      or (model.uploaded_count() == was.uploaded_count()
+        and after.columns.count_under((team, id, 0))
+          == before.columns.count_under((team, id, 0)) - 1)
+  })
+
+  takes_one_batch
+    and after.columns.all_changes(before.columns, ((team, id, class, first), old_row, _) => {
+      size = viewer.open(old_row else return true).observations.size
+      model = model_at(viewer, after, (team, id)) else return true
+      was = earlier_version(viewer, before.models.get((team, id)), model)
+      if size != model.withdrawn_count - was.withdrawn_count { return false }
+      if class == 0 {
+        every other in 0..model.class_count { not after.columns.has((team, id, other, first)) }
+      } else {
+        not after.columns.has((team, id, 0, first))
+      }
+    })
+}
+
+// A withdrawal gives back no more than its batch was charged.
 pub inline fn scores_are_charged(viewer: Viewer, before: State, after: State) -> Bool {
   after.models.all_changes(before.models, (_, old_row, row) => {
     model = viewer.open(row else return true)
     was = earlier_version(viewer, old_row, model)
-    model.quota_used - was.quota_used >= (model.sample_count - was.sample_count) * model.class_count
+    withdrawn = model.withdrawn_count - was.withdrawn_count
+    refunded = if withdrawn > 0 { max(withdrawn, 100) } else { 0 }
+    added = model.uploaded_count() - was.uploaded_count()
+    model.quota_used - was.quota_used >= (added - refunded) * model.class_count
   })
 }
 

@@ -70,8 +70,8 @@ pub inline fn only_kept_fits_are_stored(viewer: Viewer, before: State, after: St
   })
 }
 
-// A change that pins or unpins does nothing else to the model, so no upload or refit can move a
-// pin.
+// A change that pins or unpins does nothing else to the model, so no upload, refit or withdrawal
+// can move a pin.
 pub inline fn pins_move_alone(viewer: Viewer, before: State, after: State) -> Bool {
   after.models.all_changes(before.models, (_, old_row, row) => {
     model = viewer.open(row else return true)
@@ -81,7 +81,26 @@ pub inline fn pins_move_alone(viewer: Viewer, before: State, after: State) -> Bo
   })
 }
 
-// A new fit is of more samples than the last, and its table has counted each of them once.
+// A withdrawal asks for a fit of all that's left, and the model is fitting until it has one. No fit
+// that began before a withdrawal is saved after it.
+pub inline fn withdrawals_are_refitted(viewer: Viewer, before: State, after: State) -> Bool {
+  after.models.all_changes(before.models, (key, old_row, row) => {
+    model = viewer.open(row else return true)
+    was = earlier_version(viewer, old_row, model)
+    has_new_fit = model.fits.latest != was.fits.latest
+    if model.withdrawn_count != was.withdrawn_count {
+      model.has_new_withdrawal and model.requested_count == model.sample_count and not has_new_fit
+    } else if has_new_fit {
+      stored = fit_at(viewer, after, key, model.fits.latest) else return false
+      viewer.open(stored).withdrawn_count == model.withdrawn_count and not model.has_new_withdrawal
+    } else {
+      model.has_new_withdrawal == was.has_new_withdrawal
+    }
+  })
+}
+
+// A new fit follows a withdrawal or has more samples than the last, and its table has counted each
+// of them once.
 pub inline fn fits_are_complete(viewer: Viewer, before: State, after: State) -> Bool {
   after.models.all_changes(before.models, (key, old_row, row) => {
     model = viewer.open(row else return true)
@@ -89,7 +108,8 @@ pub inline fn fits_are_complete(viewer: Viewer, before: State, after: State) -> 
     if model.fits.latest == was.fits.latest { return true }
     stored = fit_at(viewer, after, key, model.fits.latest) else return false
     fit = viewer.open(stored)
-    fit.sample_count > was.fitted_count and is_complete(fit, model.class_count)
+    (was.has_new_withdrawal or fit.sample_count > was.fitted_count)
+      and is_complete(fit, model.class_count)
   })
 }
 

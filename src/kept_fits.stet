@@ -11,6 +11,7 @@ pub fn add(edit state: State, viewer: Viewer, id: Str, edit model: Model, take f
   was = model.fits
   model.fits.add()
   model.fitted_count = fit.sample_count
+  model.has_new_withdrawal = false
   fit.number = model.fits.latest
   if model.fits.is_pinned {
     state.spare_fits.insert((viewer.team(), id, model.fits.latest), viewer.own(fit))

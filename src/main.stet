@@ -7,6 +7,7 @@
 // - Probabilities don't add up, or the remainder goes astray. See the claims in renormalize.stet.
 // - A kept fit changes, or a dropped one stays. `State.rules` refuses that, by fit_rules.stet.
 // - A pinned fit is dropped, or stops answering. See fit_rules.stet, and fit_numbers.stet's claims.
+// - A withdrawn batch stays, or reaches a later fit. `State.rules` refuses both.
 // - A refit is lost. refits.stet saves it as a job, in the change that asks for it.
 // - A huge refit holds up another team's. workers.stet does fits in pieces, which take turns.
 // - A team reads another's data. Rows are Private, and the claim below limits who can open them.

@@ -1,5 +1,5 @@
 // A model stands for one of a team's classifiers. Its samples are numbered from 0 as they arrive,
-// and never change.
+// and never change. A withdrawn batch leaves a gap in the numbers.
 import error
 import json { Json }
 import server/store
@@ -20,12 +20,14 @@ const min_charged_samples = 100
 pub data Model {
   name: ModelName,
   class_count: ClassCount,
-  sample_count: Size = 0,
+  sample_count: Size = 0,  // without those that were withdrawn
+  withdrawn_count: Size = 0,
   requested_count: Size = 0,  // how many of the samples the team has asked to have fitted
   fitted_count: Size = 0,     // how many the latest fit was made from
   quota_used: Size = 0,       // in scores
   fits: FitNumbers = FitNumbers(),
-} where fitted_count <= requested_count <= sample_count
+  has_new_withdrawal: Bool = false,  // since the latest fit
+} where requested_count <= sample_count and (fitted_count <= requested_count or has_new_withdrawal)
 
 pub Model is store.Row {
   version = 2
@@ -54,7 +56,10 @@ data ModelV1 {
 
 pub ModelV1 is store.Row
 
-pub fn Model.is_fitting(self) -> Bool { @fitted_count < @requested_count }
+pub fn Model.is_fitting(self) -> Bool { @fitted_count < @requested_count or @has_new_withdrawal }
+
+// This is also the number that the next sample gets.
+pub fn Model.uploaded_count(self) -> Int { @sample_count + @withdrawn_count }
 
 pub type Status = unfitted | fitting | ready
 
@@ -77,6 +82,21 @@ pub fn Model.add_batch(edit self, size: Size) {
   @quota_used += max(size, min_charged_samples) * @class_count
 }
 
+// Takes a batch out of the counts, and asks for a fit of the rest.
+pub fn Model.withdraw_batch(edit self, size: Size) {
+  require 1 <= size <= @sample_count
+
+  if size == @sample_count {
+    fail error.conflict("a model's only batch can't be withdrawn", code: "last_batch")
+  }
+
+  @has_new_withdrawal = true
+  @requested_count = @sample_count - size
+  @sample_count -= size
+  @withdrawn_count += size
+  @quota_used -= max(size, min_charged_samples) * @class_count
+}
+
 // One batch, as one class sees it. Batches are stored this way so that fitting a class reads only
 // that class's scores.
 pub data Column { observations: List<Observation> }
@@ -88,7 +108,8 @@ pub data Fit {
   sample_count: Size,
   maps: List<IsotonicMap>,
   reliability: reliability.Table,
-  number: Int = 1,  // Set as it's saved. One from before fits had numbers is fit 1.
+  withdrawn_count: Size = 0,  // the model's, when the fit began
+  number: Int = 1,            // Set as it's saved. One from before fits had numbers is fit 1.
 }
 
 // The saved job that makes a Fit.

@@ -47,16 +47,32 @@ pub fn request(edit tx: Tx, id: Str, edit model: Model) {
   if model.is_fitting() and not has_job { add_job(edit tx, id) }
 }
 
+// Takes a batch out of the model's counts, and asks for a fit of the rest. A job that's running
+// gives up its fit, and is followed by another.
+pub fn request_without(edit tx: Tx, id: Str, edit model: Model, batch_size: Size) {
+  require 1 <= batch_size <= model.sample_count
+
+  has_job = model.is_fitting()
+  model.withdraw_batch(batch_size)
+  if not has_job { add_job(edit tx, id) }
+}
+
 fn add_job(edit tx: Tx, id: Str) {
   team = copy tx.user_id
   Refits {}.add(edit tx, team, Refit { team, model: id })
 }
 
-// Returns none if the model has been deleted.
+// Returns none if the model is deleted or a batch is withdrawn meanwhile.
 fn run(job: jobs.Job<Refit>, piece_size: Size) -> Fit? {
   {
     model = access.fitter_for(job).model(database.state(), job.value.model)
-    source = Source { job, class_count: model.class_count, sample_count: model.requested_count }
+    source = Source {
+      job,
+      class_count: model.class_count,
+      sample_count: model.requested_count,
+      withdrawn_count: model.withdrawn_count,
+    }
+
     some(workers.fit(source, piece_size))
   } catch error.Error { status: 404, .. } {
     none
@@ -66,12 +82,16 @@ fn run(job: jobs.Job<Refit>, piece_size: Size) -> Fit? {
 // All of a fit's maps take effect together.
 fn save(edit state: State, edit tx: Tx, operator: Operator, refit: Refit, made: Fit?) {
   if not state.models.has((refit.team, refit.model)) { return }
-  fit = made else panic("a fit is abandoned only if its model was deleted")
 
   tx.act_for(operator, refit.team)
   viewer = access.writer_for(tx)
   var model = viewer.model(state, refit.model)
-  kept_fits.add(edit state, viewer, refit.model, edit model, fit)
+
+  // A batch may have been withdrawn after the fit's last read.
+  if made is some(fit) and fit.withdrawn_count == model.withdrawn_count {
+    kept_fits.add(edit state, viewer, refit.model, edit model, fit)
+  }
+
   if model.is_fitting() { add_job(edit tx, refit.model) }
   state.models.put(viewer.key(refit.model), viewer.own(model))
 }

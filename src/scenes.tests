@@ -92,3 +92,8 @@ pub fn batches_of(team: TestClient, model: Str, query: Str = "") -> List<(Int, I
 
   batches
 }
+
+// Withdraws the batch that got this receipt.
+pub fn withdraw_batch(team: TestClient, model: Str, receipt: Reply) -> Reply {
+  team.delete("{model}/batches/{receipt.int_at("batch")}")
+}

@@ -92,16 +92,13 @@ pub State is saved_state.Stored {
     kept_own_fits = tx.keeps_rule("a team can change only its own models' fits", own_fits)
     proved require kept_own_fits
 
-    own_samples = columns.all_changes(
-      before.columns,
-      ((team, id, _, _), old_row, row) => match row {
-        some(added) => old_row is none and team == tx.user_id and added.owner == team
-        none => team == tx.user_id and not models.has((team, id))
-      },
-    )
+    own_samples = columns.all_changes(before.columns, ((team, _, _, _), old_row, row) => match row {
+      some(added) => old_row is none and team == tx.user_id and added.owner == team
+      none => team == tx.user_id
+    })
 
     kept_own_samples =
-      tx.keeps_rule("only its team adds a sample, which lasts as long as its model", own_samples)
+      tx.keeps_rule("only its team adds or removes a sample, and none is changed", own_samples)
     proved require kept_own_samples
 
     own_deletions =
@@ -158,6 +155,11 @@ pub State is saved_state.Stored {
     kept_counted = tx.keeps_rule("each stored sample is counted once", counted)
     proved require kept_counted
 
+    withdrawn = counts.withdrawals_are_whole(viewer, before, after)
+    kept_withdrawn =
+      tx.keeps_rule("a sample lasts until its batch is withdrawn or its model deleted", withdrawn)
+    proved require kept_withdrawn
+
     charged = counts.scores_are_charged(viewer, before, after)
     kept_charged = tx.keeps_rule("each score counts toward the quota", charged)
     proved require kept_charged
@@ -181,6 +183,10 @@ pub State is saved_state.Stored {
     steady = fit_rules.pins_move_alone(viewer, before, after)
     kept_steady = tx.keeps_rule("a pin changes only by itself", steady)
     proved require kept_steady
+
+    refitted = fit_rules.withdrawals_are_refitted(viewer, before, after)
+    kept_refitted = tx.keeps_rule("the next fit after a withdrawal is of what's left", refitted)
+    proved require kept_refitted
 
     tx.guard_rule(
       "a fit counts each sample once",

@@ -53,6 +53,13 @@ fn add_batch(edit state: State, first: Int, size: Size) {
   })
 }
 
+fn withdraw(edit state: State, first: Int, size: Size) {
+  for class in 0..2 { state.columns.remove(("ann", "0", class, first)) }
+  edit_model(edit state, model => model.withdraw_batch(size) catch _ {
+    panic("it has another batch")
+  })
+}
+
 fn fit_of(sample_count: Size) -> Fit {
   columns = List.filled_by(2, class => observations(class, sample_count))
   maps = columns.map(column => isotonic.fit(column))
@@ -108,6 +115,7 @@ test "each step of a model's life is allowed" {
   expect broken("ann", in_use(), state => add_model(edit state, "ann", "1")) is none
   expect broken("ann", in_use(), state => add_batch(edit state, 5, 1)) is none
   expect broken("ann", in_use(), state => add_fit(edit state, fit_of(5))) is none
+  expect broken("ann", in_use(), state => withdraw(edit state, 0, 2)) is none
   expect broken("ann", in_use(), state => state.remove_model(anns, now)) is none
   expect broken("ann", deleted(), state => state.columns.remove(("ann", "0", 0, 0))) is none
   expect broken("ann", deleted(), state => state.deleted_models.put(anns, now + 1ms)) is none
@@ -135,12 +143,12 @@ test "a team can change only its own models' fits" {
   expect broken("ann", in_use(), state => state.fits.put(("ann", "1"), Private("ann", fit))) == rule
 }
 
-test "only its team adds a sample, which lasts as long as its model" {
-  rule = "only its team adds a sample, which lasts as long as its model"
+test "only its team adds or removes a sample, and none is changed" {
+  rule = "only its team adds or removes a sample, and none is changed"
   expect broken("bo", in_use(), state => add_column(edit state, 0, 5, 1)) == rule
   expect broken("ann", in_use(), state => add_column(edit state, 0, 5, 1, owner: "bo")) == rule
   expect broken("ann", in_use(), state => add_column(edit state, 0, 0, 1)) == rule
-  expect broken("ann", in_use(), state => state.columns.remove(("ann", "0", 0, 0))) == rule
+  expect broken(each("bo", ""), in_use(), state => state.columns.remove(("ann", "0", 0, 0))) == rule
   expect broken(each("bo", ""), deleted(), finish_cleanup) == rule
 }
 
@@ -222,6 +230,11 @@ test "each score counts toward the quota" {
     add_batch(edit state, 5, 200)
     edit_model(edit state, model => model.quota_used -= 1)
   })
+
+  expect "each score counts toward the quota" == broken("ann", in_use(), state => {
+    withdraw(edit state, 0, 2)
+    edit_model(edit state, model => model.quota_used -= 1)
+  })
 }
 
 test "each class stores each sample" {
@@ -250,6 +263,46 @@ test "each stored sample is counted once" {
     add_batch(edit state, 5, 2)
     add_column(edit state, class, first, size)
   })
+}
+
+test "a sample lasts until its batch is withdrawn or its model deleted" {
+  rule = "a sample lasts until its batch is withdrawn or its model deleted"
+  expect broken("ann", in_use(), state => state.columns.remove(("ann", "0", each(0, 1), 0))) == rule
+
+  // The counts lose another batch's size, or one that isn't there.
+  expect broken("ann", in_use(), state => withdraw(edit state, each(0, 9), 3)) == rule
+
+  // One class keeps the batch, or another batch loses some of its columns too.
+  expect rule == broken("ann", with_fits(2), state => {
+    withdraw(edit state, 0, 1)
+    match each(0..3) {
+      0 => add_column(edit state, each(0, 1), 0, 1)
+      1 => state.columns.remove(("ann", "0", each(0, 1), 1))
+      else => for class in 0..2 { state.columns.remove(("ann", "0", class, 1)) }
+    }
+  })
+}
+
+test "the next fit after a withdrawal is of what's left" {
+  rule = "the next fit after a withdrawal is of what's left"
+  expect rule == broken("ann", in_use(), state => {
+    withdraw(edit state, 0, 2)
+    edit_model(edit state, model => model.has_new_withdrawal = false)
+  })
+
+  var before = in_use()
+  withdraw(edit before, 0, 2)
+  expect broken("ann", before, state => add_fit(edit state, Fit {
+    ..fit_of(3),
+    withdrawn_count: 2,
+  })) is none
+
+  expect broken("ann", before, state => add_fit(edit state, fit_of(2))) == rule
+  expect rule == broken(
+    "ann",
+    before,
+    state => edit_model(edit state, model => model.has_new_withdrawal = false),
+  )
 }
 
 test "a refit is of whole batches" {

@@ -27,17 +27,22 @@ const samples_per_read = 10_000
 // About how many scores a piece has. It has more where one class or one batch does.
 pub const usual_piece_size = 100_000
 
-// The first `sample_count` samples of a job's model. Those never change, so each piece of a fit can
-// read the latest State.
-pub data Source { job: jobs.Job<Refit>, class_count: Size, sample_count: Size }
+// The first `sample_count` samples of a job's model. Those don't change while its
+// `withdrawn_count` stays the same, so each piece of a fit can read the latest State.
+pub data Source {
+  job: jobs.Job<Refit>,
+  class_count: Size,
+  sample_count: Size,
+  withdrawn_count: Size,
+}
 
 // Fits the maps of the classes `first..end`.
 pub data ClassPiece { source: Source, first: Int, end: Int }
 pub locked port ClassPieces = work_queue.Queue<ClassPiece, List<IsotonicMap>>
 
-// Tallies the reliability of the batches that begin at samples `first..end`.
-pub data TallyPiece { source: Source, maps: Frozen<List<IsotonicMap>>, first: Int, end: Int }
-pub data Tallied { part: reliability.Table, sample_count: Size }
+// Tallies the reliability of whole batches from the sample number `first` on, until it has `count`.
+pub data TallyPiece { source: Source, maps: Frozen<List<IsotonicMap>>, first: Int, count: Int }
+pub data Tallied { part: reliability.Table, sample_count: Size, end: Int }
 pub locked port TallyPieces = work_queue.Queue<TallyPiece, Tallied>
 
 pub fn start(edit router: http.Router<Text>) {
@@ -52,7 +57,7 @@ fn run_workers<Piece: Copy + Owned, Done: Copy + Owned>(
   tasks.each_index(worker_count, _ => work_queue.worker(queue, work))
 }
 
-// Fails with 404 if the model is deleted meanwhile.
+// Fails with 404 if the model is deleted or a batch is withdrawn meanwhile.
 pub fn fit(source: Source, piece_size: Size) -> Fit {
   var maps = List<IsotonicMap>()
   while maps.size < source.class_count {
@@ -61,22 +66,28 @@ pub fn fit(source: Source, piece_size: Size) -> Fit {
   }
 
   shared_maps = Frozen.of(maps)
-  var whole = reliability.Table(source.class_count), first = 0
-  while first < source.sample_count {
-    end = min(first + max(piece_size / source.class_count, 1), source.sample_count)
-    tallied = work_queue.call(TallyPieces, TallyPiece { source, maps: shared_maps, first, end })
+  var whole = reliability.Table(source.class_count), first = 0, left = source.sample_count
+  while left > 0 {
+    count = min(max(piece_size / source.class_count, 1), left)
+    tallied = work_queue.call(TallyPieces, TallyPiece { source, maps: shared_maps, first, count })
     whole.add(tallied.part)
-    first += tallied.sample_count
+    first = tallied.end
+    left -= tallied.sample_count
   }
 
-  Fit { sample_count: source.sample_count, maps, reliability: whole }
+  Fit {
+    sample_count: source.sample_count,
+    maps,
+    reliability: whole,
+    withdrawn_count: source.withdrawn_count,
+  }
 }
 
 fn fit_classes(piece: ClassPiece) -> List<IsotonicMap> {
   ClassPiece { source, first, end } = piece
   var columns = List<List<Observation>>()
   for class in first..end {
-    column = source.read(class, 0, source.sample_count)
+    column = source.read(class, 0, source.sample_count).observations
     if column.size != source.sample_count { panic("a refit ends where a batch does") }
     columns.push(column)
   }
@@ -85,41 +96,53 @@ fn fit_classes(piece: ClassPiece) -> List<IsotonicMap> {
 }
 
 fn tally(piece: TallyPiece) -> Tallied {
-  TallyPiece { source, maps, first, end } = piece
-  var columns = List<List<Observation>>()
-  for class in 0..source.class_count { columns.push(source.read(class, first, end)) }
+  TallyPiece { source, maps, first, count } = piece
+  var columns = List<List<Observation>>(), end = first
+  for class in 0..source.class_count {
+    stretch = source.read(class, first, count)
+    end = stretch.end
+    columns.push(take stretch.observations)
+  }
+
   part = cores.compute(() => reliability.tally(maps, columns)) else fail stopped()
-  Tallied { part, sample_count: columns[0].size }
+  Tallied { part, sample_count: columns[0].size, end }
 }
 
-// Returns one class's observations in the batches that begin at samples `first..end`. One has to
-// begin at `first`, and the last may run past `end`.
-fn Source.read(self, class: Int, first: Int, end: Int) -> List<Observation> {
-  var observations = List<Observation>()
-  while first + observations.size < end {
-    next = first + observations.size
-    observations.append(store.read_state(database.state(), state => {
-      @read_batches(state, class, next, min(next + samples_per_read, end))
-    }))
+// One class's observations in some batches, and the sample number at which those end.
+data Stretch { observations: List<Observation> = [], end: Int }
 
+// Reads whole batches from the sample number `first` on, until it has at least `count` samples.
+fn Source.read(self, class: Int, first: Int, count: Int) -> Stretch {
+  var stretch = Stretch { end: first }
+  while stretch.observations.size < count {
+    (next, wanted) = (stretch.end, min(count - stretch.observations.size, samples_per_read))
+    more = store.read_state(database.state(), state => @read_batches(state, class, next, wanted))
+    stretch.end = more.end
+    stretch.observations.append(take more.observations)
     if not tasks.yield_now() { fail stopped() }
   }
 
-  observations
+  stretch
 }
 
 // The same, from one version of the State and without a pause.
-fn Source.read_batches(self, state: State, class: Int, first: Int, end: Int) -> List<Observation> {
+fn Source.read_batches(self, state: State, class: Int, first: Int, count: Int) -> Stretch {
   (viewer, id) = (access.fitter_for(@job), @job.value.model)
-  _ = viewer.model(state, id)  // A deleted model may have lost some of its columns.
+  model = viewer.model(state, id)  // A deleted model may have lost some of its columns.
+  if model.withdrawn_count != @withdrawn_count { fail error.not_found("a batch was withdrawn") }
+
   var observations = List<Observation>()
-  while first + observations.size < end {
-    stored = state.columns.get((viewer.team(), id, class, first + observations.size))
-      else panic("each batch begins where the last one ended")
-    observations.extend(viewer.open(stored).observations)
+  columns = state.columns.all().under((viewer.team(), id, class))
+  for row in columns.from((viewer.team(), id, class, first)) {
+    stored = row.value()
+    batch = viewer.open(stored).observations
+    observations.extend(batch)
+    if observations.size >= count {
+      return Stretch { observations, end: row.key().3 + batch.size }
+    }
   }
 
-  observations
+  panic("a refit is of samples that its model has")
 }
 
 fn stopped() -> error.Error { error.unavailable("the fit was stopped") }
