@@ -129,3 +129,19 @@ test "the newest batch's number isn't reused once it's withdrawn" with scenarios
     expect batches_of(ann, model, "?after={b.int_at("batch")}") == [(c, 2)]
   })
 }
+
+test "when two requests withdraw a model's only two batches, one of them is kept" with scenarios {
+  with_server(() => {
+    ann = sign_up("ann")
+    model = create_model(ann, 2)
+    receipts = [batch_a, batch_c].map(batch => scenes.upload(ann, model, batch))
+    statuses = simulate(only: [], () => {
+      tasks.map_index(2, at => withdraw_batch(ann, model, receipts[at]).status())
+    })
+
+    expect statuses.sorted() == [204, 409]
+    await_fit(ann, model)
+    expect answer_of(calibrate(ann, model)).2
+      == if statuses[0] == 204 { "[1000000,0]" } else { "[500000,500000]" }
+  })
+}

@@ -12,7 +12,10 @@ import ./main as server
 import ./model { Column }
 import ./models
 import ./pooling { Observation }
-import ./scenes { create_model, fit_batch, sign_up, upload }
+import ./scenes {
+  answer_of, await_fit, batch_a, batch_b, calibrate, create_model, fit_batch, sign_up, upload,
+  withdraw_batch,
+}
 
 fn column_of(size: Size) -> Column {
   Column { observations: List.filled(size, Observation { score: 1, is_positive: false }) }
@@ -194,6 +197,28 @@ test "whatever fails, a model is either kept whole or removed from the disk" wit
     is_gone = ann.get(model).status() == 404
     expect is_gone or deleted.end is not :status(204)
     expect rows_on_disk(model) == if is_gone { [] } else { fitted_rows }
+  })
+}
+
+test "whatever fails, a batch is either kept whole or gone from the disk and the fit"
+    with scenarios {
+  set_time_limit(120s)
+  scenarios.run(main, () => {
+    ann = sign_up("ann")
+    model = create_model(ann, 2)
+    (_, b) = (fit_batch(ann, model, batch_a), fit_batch(ann, model, batch_b))
+    withdrawn = simulate(() => {
+      reply = withdraw_batch(ann, model, b)
+      wait(1s)  // The refit runs in this time.
+      reply
+    })
+
+    await_fit(ann, model)
+    is_gone = ann.get(model).int_at("samples") == 4
+    expect is_gone or withdrawn.end is not :status(204)
+    expect answer_of(calibrate(ann, model))
+      == if is_gone { (3, 4, "[500000,500000]") } else { (2, 6, "[400000,600000]") }
+    expect rows_on_disk(model).count(row => row == "column") == if is_gone { 2 } else { 4 }
   })
 }
 

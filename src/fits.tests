@@ -1,8 +1,8 @@
 import tasks
 import server/scenarios { TestClient }
 import ./scenes {
-  answer_of, await_fit, batch_a, batch_b, batch_c, calibrate, create_model, fit_batch, kept_fits,
-  pin_fit, refusal_of, sign_up, upload, with_server,
+  answer_of, await_fit, batch_a, batch_b, batch_c, batches_of, calibrate, create_model, fit_batch,
+  kept_fits, pin_fit, pipeline_of, refusal_of, sign_up, upload, with_server, withdraw_batch,
 }
 
 test "finished fits are numbered, and a refit with nothing new makes none" with scenarios {
@@ -168,6 +168,83 @@ test "each fit gives its own answers while others pin_fit, unpin and refit" with
     expect answer_of(calibrate(ann, model)) == answers[ann.get(model).int_at("fit") - 1]
     for answer in answers {
       expect answer_of(calibrate(ann, model, "{answer.0}")) == answer
+    }
+  })
+}
+
+test "a pipeline rolls back a mislabeled batch, and its answers hold meanwhile" with scenarios {
+  with_server(() => {
+    ann = pipeline_of(sign_up("ann"), "ann")
+    model = create_model(ann, 2)
+    a = fit_batch(ann, model, batch_a)
+    first_table = ann.get("{model}/reliability.csv").body
+    keyed = ann.with_header("idempotency-key", "batch-b")
+    b = fit_batch(keyed, model, batch_b)
+
+    expect pin_fit(ann, model, 1).status() == 200
+    c = fit_batch(ann, model, batch_c)
+    scenarios.kill()
+    scenarios.start([])
+    shown = ann.get(model)
+    expect shown.int_at("samples") == 8 and shown.int_at("fitted_samples") == 8
+    expect pinning_of(shown) == "1 3 true"
+    expect answer_of(calibrate(ann, model)) == (1, 4, "[500000,500000]")
+    expect answer_of(calibrate(ann, model, "3")) == (3, 8, "[571429,428571]")
+    sheet = ann.get("{model}/reliability.csv")
+    expect sheet.header("x-fit") == "1" and sheet.header("x-fitted-samples") == "4"
+    expect sheet.body == first_table
+
+    expect withdraw_batch(ann, model, b).status() == 204
+    await_fit(ann, model)
+    expect batches_of(ann, model) == [(a.int_at("batch"), 4), (c.int_at("batch"), 2)]
+    expect ann.get("{model}/fits").json_at("fits.3") == `{"fit":4,"samples":6}`
+    expect answer_of(calibrate(ann, model)) == (1, 4, "[500000,500000]")
+    expect ann.delete("{model}/pin").status() == 200
+    expect answer_of(calibrate(ann, model)) == (4, 6, "[750000,250000]")
+    expect answer_of(calibrate(ann, model, "2")) == (2, 6, "[400000,600000]")
+    expect refusal_of(withdraw_batch(ann, model, b)) == "404 no_batch"
+    expect upload(keyed, model, batch_b).body == b.body
+    expect ann.get(model).int_at("samples") == 6
+
+    for _ in 0..10 { _ = fit_batch(ann, model, batch_c) }
+    expect kept_fits(ann, model) == [1, 5, 6, 7, 8, 9, 10, 11, 12, 13, 14]
+    expect answer_of(calibrate(ann, model)) == (14, 26, "[958333,41667]")
+    for reply in [
+      calibrate(ann, model, "4"),
+      ann.get("{model}/reliability.csv?fit=4"),
+      pin_fit(ann, model, 4),
+    ] {
+      expect refusal_of(reply) == "404 no_fit"
+    }
+
+    expect pinning_of(ann.get(model)) == "14 14 false"
+
+    for fit in 5..=13 { expect pin_fit(ann, model, fit).status() == 200 }
+    expect kept_fits(ann, model).has(1)
+    expect pin_fit(ann, model, 14).status() == 200
+    expect kept_fits(ann, model) == [5, 6, 7, 8, 9, 10, 11, 12, 13, 14]
+  })
+}
+
+test "another team's fits and batches get the same 404 as a model that doesn't exist"
+    with scenarios {
+  with_server(() => {
+    (ann, bo) = (sign_up("ann"), sign_up("bo"))
+    model = create_model(ann, 2)
+    (a, _) = (fit_batch(ann, model, batch_a), fit_batch(ann, model, batch_b))
+    unknown = bo.get("/models/unknown").body
+    for path in [model, "/models/unknown"] {
+      replies = [
+        bo.get("{path}/fits"),
+        pin_fit(bo, path, 1),
+        bo.delete("{path}/pin"),
+        calibrate(bo, path, "1"),
+        bo.get("{path}/reliability.csv?fit=1"),
+        bo.get("{path}/batches"),
+        withdraw_batch(bo, path, a),
+      ]
+
+      for reply in replies { expect reply.status() == 404 and reply.body == unknown }
     }
   })
 }

@@ -9,7 +9,7 @@ import ./batches
 import ./models
 import ./refits
 import ./results
-import ./scenes { await_fit, create_model, sign_up, upload }
+import ./scenes { await_fit, batches_of, create_model, sign_up, upload }
 
 // Pieces are smaller here, and each class of a huge model fills one.
 const piece_size = 1_000
@@ -32,8 +32,10 @@ fn add_slow_routes(edit router: http.Router<Text>) {
   }))
 
   router.background(() => run_workers(TallyPieces, piece => {
+    // The minute comes after the reads, so that a change can come between those and the save.
+    tallied = tally(piece)
     delay_if_huge(piece.source)
-    tally(piece)
+    tallied
   }))
 }
 
@@ -121,6 +123,33 @@ test "a model that's deleted partway through its fit frees the team's turn" with
     wait(each(90s, 5m + 30s))  // It's fitting a class, or tallying.
     expect ann.delete(doomed).status() == 204
     expect becomes_true(1m, () => is_ready(ann, next))
+  })
+}
+
+test "a fit that's running when a batch is withdrawn gives way to one without it" with scenarios {
+  set_time_limit(120s)
+  scenarios.run(main, () => {
+    ann = sign_up("ann")
+    model = create_model(ann, huge_class_count)
+    held = `{"samples":[{"scores":[1,1,1,1,1],"label":1}],"refit":false}`
+    expect ann.post("{model}/batches", held).status() == 201
+    samples = List.filled(huge_sample_count, (List.filled(huge_class_count, 0.5), 0))
+    expect upload(ann, model, samples).status() == 201
+
+    // It's fitting a class, or has read all that it will.
+    wait(each(90s, 5m + 30s))
+    expect ann.delete("{model}/batches/{batches_of(ann, model)[0].0}").status() == 204
+    if each(false, true) {
+      scenarios.power_loss()
+      scenarios.start([])
+    }
+
+    expect ann.get(model).text_at("status") == "fitting"
+    await_fit(ann, model)
+    expect ann.get(model).int_at("latest_fit") == 1
+    expect ann.get(model).int_at("fitted_samples") == huge_sample_count
+    answer = ann.post("{model}/calibrate", `{"vectors":[[1,1,1,1,1]]}`)
+    expect answer.json_at("results.0.raw") == "[1000000,0,0,0,0]"
   })
 }
 
