@@ -131,18 +131,22 @@ fn Source.read_batches(self, state: State, class: Int, first: Int, count: Int) -
   model = viewer.model(state, id)  // A deleted model may have lost some of its columns.
   if model.withdrawn_count != @withdrawn_count { fail error.not_found("a batch was withdrawn") }
 
-  var observations = List<Observation>()
-  columns = state.columns.all().under((viewer.team(), id, class))
-  for row in columns.from((viewer.team(), id, class, first)) {
-    stored = row.value()
-    batch = viewer.open(stored).observations
-    observations.extend(batch)
-    if observations.size >= count {
-      return Stretch { observations, end: row.key().3 + batch.size }
+  var stretch = Stretch { end: first }
+  while stretch.observations.size < count {
+    key: (Text, Text, Int, Int) = (viewer.team(), id, class, stretch.end)
+    if state.columns.get(key) is some(stored) {
+      batch = viewer.open(stored).observations
+      stretch.observations.extend(batch)
+      stretch.end += batch.size
+    } else {
+      // A walk is slower than `get`, so it's only used to cross a withdrawn batch's gap.
+      [next] = state.columns.all().under((viewer.team(), id, class)).from(key).limit(1).keys()
+        else panic("a refit is of samples that its model has")
+      stretch.end = next.3
     }
   }
 
-  panic("a refit is of samples that its model has")
+  stretch
 }
 
 fn stopped() -> error.Error { error.unavailable("the fit was stopped") }
