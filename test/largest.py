@@ -1,9 +1,11 @@
 #!/usr/bin/env python3
-"""Sends the largest requests, fills the largest model, and fits a small batch during its refit."""
+"""Sends the largest requests, fills the largest model, fits a small batch during its refit, and
+withdraws a batch during another."""
 import json
 import os
 import random
 import sys
+import time
 
 sys.path.insert(0, os.path.join(os.path.dirname(os.path.abspath(__file__)), "support"))
 from service import Model, Server, new_pipeline, noisy_samples
@@ -23,6 +25,15 @@ def check_largest_requests(key, classes):
     results = model.post("/calibrate", {"vectors": vectors})["results"]
     assert len(results) == len(vectors)
     assert all(sum(result["probabilities"]) == 1_000_000 for result in results)
+    check_table_totals(model, len(samples), classes)
+
+    # The first fit answers from the disk once the largest batch has been withdrawn.
+    model.post("/batches", {"samples": samples[:1]}, 201)
+    model.delete(f"/batches/{model.get('/batches')['batches'][0]['batch']}")
+    model.await_fit()
+    check_table_totals(model, 1, classes)
+    assert model.post("/calibrate", {"vectors": vectors, "fit": 1})["results"] == results
+    model.put("/pin", {"fit": 1})
     check_table_totals(model, len(samples), classes)
 
 
@@ -53,7 +64,43 @@ def check_small_batch_goes_first(big_key, small_key):
     check_table_totals(backlog[0], 5_000_000, 2)
 
 
+def withdraw_during_first_fit(key):
+    """Returns a full model that's fitting, and the batches that it has left."""
+    bodies = [
+        json.dumps({"samples": noisy_samples(rng, 125_000, 2), "refit": False}).encode()
+        for _ in range(3)
+    ]
+    model, remaining = Model(key, 2), [bodies[1]] * 39 + [bodies[2]]
+    receipts = [model.post("/batches", body, 201) for body in [bodies[0]] + remaining[:-1]]
+    model.post("/refit", status=202)
+    time.sleep(0.1)
+    model.delete(f"/batches/{receipts[0]['batch']}")
+    assert model.get()["latest_fit"] is None, "the first fit was over too soon"
+    receipts.append(model.post("/batches", remaining[-1], 201))
+    model.post("/refit", status=202)
+    listed = [{"batch": receipt["batch"], "samples": 125_000} for receipt in receipts[1:]]
+    assert model.get("/batches")["batches"] == listed
+    return model, remaining
+
+
+def check_same_as_never_uploaded(model, remaining):
+    twin = Model(model.key, 2)
+    for body in remaining:
+        twin.post("/batches", body, 201)
+    twin.post("/refit", status=202)
+    model.await_fit()
+    twin.await_fit()
+
+    query = {"vectors": [sample["scores"] for sample in noisy_samples(rng, 10_000, 2)]}
+    assert model.post("/calibrate", query)["results"] == twin.post("/calibrate", query)["results"]
+    assert model.get("/reliability.csv") == twin.get("/reliability.csv")
+
+
+with Server():  # It's killed during the refit.
+    withdrawn = withdraw_during_first_fit(new_pipeline("cy"))
+
 with Server() as server:
+    check_same_as_never_uploaded(*withdrawn)
     ann, bo = new_pipeline("ann"), new_pipeline("bo")
     check_largest_requests(ann, 2)
     check_largest_requests(ann, 1_000)

@@ -47,15 +47,22 @@ def new_pipeline(team):
 
 
 class Model:
-    def __init__(self, key, classes):
-        created = call("POST", "/models", {"name": "pets", "classes": classes}, key, 201)
-        self.key, self.path = key, f"/models/{created['id']}"
+    def __init__(self, key, classes, id=None):
+        """Creates a model, unless it's given the id of one."""
+        id = id or call("POST", "/models", {"name": "pets", "classes": classes}, key, 201)["id"]
+        self.key, self.path = key, f"/models/{id}"
 
     def get(self, path=""):
         return call("GET", self.path + path, token=self.key)
 
     def post(self, path, body=None, status=200):
         return call("POST", self.path + path, body, self.key, status)
+
+    def put(self, path, body, status=200):
+        return call("PUT", self.path + path, body, self.key, status)
+
+    def delete(self, path, status=204):
+        return call("DELETE", self.path + path, token=self.key, status=status)
 
     def await_fit(self, seconds=120):
         deadline = time.monotonic() + seconds
