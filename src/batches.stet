@@ -179,7 +179,25 @@ fn remove_columns(
   first: Int,
   size: Size,
 ) {
+  require class_count >= 1
+  claim every key: (Text, Text, Int, Int) {
+    if key.0 == viewer.team() and key.1 == id and 0 <= key.2 < class_count and key.3 == first {
+      state.columns.row(key) is none
+        and (old state).columns.row(key) is some(removed)
+        and removed.owner == viewer.team()
+        and viewer.open(removed).observations.size == size
+    } else {
+      identical(state.columns.row(key), (old state).columns.row(key))
+    }
+  }
+
+  claim state.columns.count_in(:under((viewer.team(), id, 0)))
+    == (old state).columns.count_in(:under((viewer.team(), id, 0))) - 1
+
   for class in 0..class_count {
+    invariant state.columns.count_in(:under((viewer.team(), id, 0)))
+      == (old state).columns.count_in(:under((viewer.team(), id, 0))) - min(class, 1)
+
     if column_size(state, viewer, id, class, first) != size { panic("each class has each sample") }
     state.columns.remove((viewer.team(), id, class, first))
   }

@@ -4,7 +4,7 @@
 // what a fit reads.
 import server/private_rows { Private }
 import ./access { Viewer }
-import ./model { Model }
+import ./model { Model, scores_in }
 import ./state { State }
 
 // A model keeps its classes, and its samples unless they're withdrawn, and when it gains samples,
@@ -70,10 +70,22 @@ pub inline fn scores_are_charged(viewer: Viewer, before: State, after: State) ->
     model = viewer.open(row else return true)
     was = earlier_version(viewer, old_row, model)
     withdrawn = model.withdrawn_count - was.withdrawn_count
-    refunded = if withdrawn > 0 { max(withdrawn, 100) } else { 0 }
-    added = model.uploaded_count() - was.uploaded_count()
-    model.quota_used - was.quota_used >= (added - refunded) * model.class_count
+    if withdrawn > 0 {
+      return was.quota_used - model.quota_used
+        <= score_count(max(withdrawn, 100), model.class_count)
+    }
+
+    model.quota_used - was.quota_used
+      >= score_count(model.sample_count - was.sample_count, model.class_count)
   })
+}
+
+fn score_count(sample_count: Int, class_count: Int) -> i128 {
+  claim result == scores_in(sample_count, class_count) by {
+    unfold scores_in(sample_count, class_count)
+  }
+
+  i128(sample_count) * class_count
 }
 
 // The quota leaves out deleted models. So that it still bounds the disk, a team's columns may only

@@ -64,9 +64,13 @@ pub inline fn only_kept_fits_are_stored(viewer: Viewer, before: State, after: St
   added_are_kept and after.models.all_changes(before.models, ((team, id), old_row, row) => {
     model = viewer.open(row else return true)
     was = earlier_version(viewer, old_row, model)
-    was.fits.kept().all(number => {
+    pins_are_pruned = was.fits.pins.all(number => {
       model.fits.keeps(number) or not after.spare_fits.has((team, id, number))
     })
+
+    pins_are_pruned and every number in was.fits.oldest_new()..=was.fits.latest {
+      model.fits.keeps(number) or not after.spare_fits.has((team, id, number))
+    }
   })
 }
 

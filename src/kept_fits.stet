@@ -1,5 +1,6 @@
 // Storing a model's fits. The one in use is in memory and the spares are on disk, so a fit moves
 // from one table to the other when the model's FitNumbers change.
+import server/private_rows { Private }
 import ./access { Viewer }
 import ./fit_numbers { FitNumbers }
 import ./model { Fit, Model }
@@ -9,6 +10,7 @@ import ./state { State }
 // change.
 pub fn add(edit state: State, viewer: Viewer, id: Str, edit model: Model, take fit: Fit) {
   was = model.fits
+  check_in_use(state, viewer, id, was)
   model.fits.add()
   model.fitted_count = fit.sample_count
   model.has_new_withdrawal = false
@@ -16,7 +18,7 @@ pub fn add(edit state: State, viewer: Viewer, id: Str, edit model: Model, take f
   if model.fits.is_pinned {
     state.spare_fits.insert((viewer.team(), id, model.fits.latest), viewer.own(fit))
   } else {
-    put_in_use(edit state, viewer, id, fit)
+    put_in_use(edit state, viewer, id, viewer.own(fit))
   }
 
   remove_dropped(edit state, viewer, id, was, model.fits)
@@ -24,25 +26,41 @@ pub fn add(edit state: State, viewer: Viewer, id: Str, edit model: Model, take f
 
 // Moves and drops the model's fits, after one has been pinned or unpinned.
 pub fn follow_pin(edit state: State, viewer: Viewer, id: Str, was: FitNumbers, now: FitNumbers) {
+  check_in_use(state, viewer, id, was)
   if now.in_use() is some(number) and was.in_use() != number {
     spare = state.spare_fits.get((viewer.team(), id, number)) else panic("a kept fit is stored")
+    if viewer.open(spare).number != number { panic("a spare fit is under its own number") }
     state.spare_fits.remove((viewer.team(), id, number))
-    put_in_use(edit state, viewer, id, viewer.open(spare))
+    put_in_use(edit state, viewer, id, spare)
   }
 
   remove_dropped(edit state, viewer, id, was, now)
 }
 
+fn check_in_use(state: State, viewer: Viewer, id: Str, numbers: FitNumbers) {
+  if viewer.fit_in_memory(state, viewer.key(id)) != numbers.in_use() {
+    panic("the fit in memory is the one in use")
+  }
+}
+
 // The fit that was in use becomes a spare.
-fn put_in_use(edit state: State, viewer: Viewer, id: Str, take fit: Fit) {
+fn put_in_use(edit state: State, viewer: Viewer, id: Str, take fit: Private<Fit>) {
   if state.fits.get(viewer.key(id)) is some(replaced) {
     state.spare_fits.insert((viewer.team(), id, viewer.open(replaced).number), replaced)
   }
 
-  state.fits.put(viewer.key(id), viewer.own(fit))
+  state.fits.put(viewer.key(id), fit)
 }
 
 fn remove_dropped(edit state: State, viewer: Viewer, id: Str, was: FitNumbers, now: FitNumbers) {
+  claim every key: (Text, Text, Int) {
+    if key.0 == viewer.team() and key.1 == id and was.keeps(key.2) and not now.keeps(key.2) {
+      state.spare_fits.row(key) is none
+    } else {
+      identical(state.spare_fits.row(key), (old state).spare_fits.row(key))
+    }
+  }
+
   for number in was.kept() {
     if not now.keeps(number) { state.spare_fits.remove((viewer.team(), id, number)) }
   }

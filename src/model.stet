@@ -67,12 +67,20 @@ pub fn Model.status(self) -> Status {
   if @is_fitting() { :fitting } else if @fitted_count == 0 { :unfitted } else { :ready }
 }
 
+// This is opaque because the proof of the store's rules gets lost if it can see the product.
+pub spec fn scores_in(sample_count: Int, class_count: Int) -> Int {
+  opaque
+  sample_count * class_count
+}
+
 pub fn Model.add_batch(edit self, size: Size) {
   claim fails == (old @sample_count + size > 5_000_000)
   claim if succeeds {
     @sample_count == old @sample_count + size
-      and @quota_used - old @quota_used >= (@sample_count - old @sample_count) * @class_count
+      and @quota_used - old @quota_used >= scores_in(size, @class_count)
   }
+
+  claim identical(self, Model { ..old self, sample_count: @sample_count, quota_used: @quota_used })
 
   if @sample_count + size > max_samples {
     fail error.conflict("a model may have at most 5,000,000 samples", code: "model_full")
@@ -85,6 +93,14 @@ pub fn Model.add_batch(edit self, size: Size) {
 // Takes a batch out of the counts, and asks for a fit of the rest.
 pub fn Model.withdraw_batch(edit self, size: Size) {
   require 1 <= size <= @sample_count
+  claim fails == (size == old @sample_count)
+  claim if succeeds {
+    @sample_count == old @sample_count - size
+      and @withdrawn_count == old @withdrawn_count + size
+      and @requested_count == @sample_count
+      and @has_new_withdrawal
+      and old @quota_used - @quota_used == scores_in(max(size, 100), @class_count)
+  }
 
   if size == @sample_count {
     fail error.conflict("a model's only batch can't be withdrawn", code: "last_batch")

@@ -40,7 +40,7 @@ pub fn start(edit router: http.Router<Text>, piece_size: Size = workers.usual_pi
 
 // Asks for a fit of all the model's samples. The caller saves `model` in the same change.
 pub fn request(edit tx: Tx, id: Str, edit model: Model) {
-  claim model == Model { ..old model, requested_count: (old model).sample_count }
+  claim identical(model, Model { ..old model, requested_count: (old model).sample_count })
 
   has_job = model.is_fitting()
   model.requested_count = model.sample_count
@@ -49,7 +49,7 @@ pub fn request(edit tx: Tx, id: Str, edit model: Model) {
 
 // Takes a batch out of the model's counts, and asks for a fit of the rest. A job that's running
 // gives up its fit, and is followed by another.
-pub fn request_without(edit tx: Tx, id: Str, edit model: Model, batch_size: Size) {
+pub inline fn request_without(edit tx: Tx, id: Str, edit model: Model, batch_size: Size) {
   require 1 <= batch_size <= model.sample_count
 
   has_job = model.is_fitting()

@@ -155,11 +155,6 @@ pub State is saved_state.Stored {
     kept_counted = tx.keeps_rule("each stored sample is counted once", counted)
     proved require kept_counted
 
-    withdrawn = counts.withdrawals_are_whole(viewer, before, after)
-    kept_withdrawn =
-      tx.keeps_rule("a sample lasts until its batch is withdrawn or its model deleted", withdrawn)
-    proved require kept_withdrawn
-
     charged = counts.scores_are_charged(viewer, before, after)
     kept_charged = tx.keeps_rule("each score counts toward the quota", charged)
     proved require kept_charged
@@ -168,9 +163,18 @@ pub State is saved_state.Stored {
     kept_whole = tx.keeps_rule("a refit is of whole batches", whole)
     proved require kept_whole
 
+    withdrawn = counts.withdrawals_are_whole(viewer, before, after)
+    kept_withdrawn =
+      tx.keeps_rule("a sample lasts until its batch is withdrawn or its model deleted", withdrawn)
+    proved require kept_withdrawn
+
     agreed = fit_rules.fits_match_models(viewer, before, after)
     kept_agreed = tx.keeps_rule("a model agrees with its fit", agreed)
     proved require kept_agreed
+
+    refitted = fit_rules.withdrawals_are_refitted(viewer, before, after)
+    kept_refitted = tx.keeps_rule("the next fit after a withdrawal is of what's left", refitted)
+    proved require kept_refitted
 
     unchanged = fit_rules.kept_fits_stay(viewer, before, after)
     kept_unchanged = tx.keeps_rule("a fit stays the same while it's kept", unchanged)
@@ -183,10 +187,6 @@ pub State is saved_state.Stored {
     steady = fit_rules.pins_move_alone(viewer, before, after)
     kept_steady = tx.keeps_rule("a pin changes only by itself", steady)
     proved require kept_steady
-
-    refitted = fit_rules.withdrawals_are_refitted(viewer, before, after)
-    kept_refitted = tx.keeps_rule("the next fit after a withdrawal is of what's left", refitted)
-    proved require kept_refitted
 
     tx.guard_rule(
       "a fit counts each sample once",
