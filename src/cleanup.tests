@@ -9,9 +9,10 @@ import ./access
 import ./accounts
 import ./batches
 import ./main as server
-import ./model { Column }
+import ./model { Column, Fit }
 import ./models
 import ./pooling { Observation }
+import ./reliability
 import ./scenes {
   answer_of, await_fit, batch_a, batch_b, calibrate, create_model, fit_batch, sign_up, upload,
   withdraw_batch,
@@ -61,6 +62,14 @@ test "a one-sample batch is removed in one step, however many classes it has" {
   var state = with_deleted_model(1_000, [1]), tx = saved_state.fake_tx("ann", Moment.epoch())
   _ = remove_some(edit state, edit tx, anns, scores_per_step)
   expect state.columns.size() == 0
+}
+
+test "a deleted model's spare fits go before its samples, so they can't pile up" {
+  var state = with_deleted_model(2, [1]), tx = saved_state.fake_tx("ann", Moment.epoch())
+  fit = Fit { sample_count: 1, maps: [], reliability: reliability.Table(2) }
+  for id in ["m", "other"] { state.spare_fits.put(("ann", id, 1), Private("ann", fit)) }
+  make_room(edit state, edit tx, 1)
+  expect state.columns.size() == 1 and state.spare_fits.all().keys() == [("ann", "other", 1)]
 }
 
 // The scores in the store, where a column counts as at least 100, as it does toward the quota.

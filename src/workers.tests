@@ -16,8 +16,8 @@ const piece_size = 1_000
 const huge_class_count = 5
 const huge_sample_count = piece_size
 
-fn delay_if_huge(source: Source) {
-  if source.class_count == huge_class_count { _ = Timer.sleep(1m) }
+fn delay_if_huge(source: Source, delay: Duration = 1m) {
+  if source.class_count == huge_class_count { _ = Timer.sleep(delay) }
 }
 
 fn add_slow_routes(edit router: http.Router<Text>) {
@@ -32,9 +32,10 @@ fn add_slow_routes(edit router: http.Router<Text>) {
   }))
 
   router.background(() => run_workers(TallyPieces, piece => {
-    // The minute comes after the reads, so that a change can come between those and the save.
+    // Some of the minute comes after the reads, so that a change can come just before the save.
+    delay_if_huge(piece.source, 45s)
     tallied = tally(piece)
-    delay_if_huge(piece.source)
+    delay_if_huge(piece.source, 15s)
     tallied
   }))
 }
@@ -136,8 +137,8 @@ test "a fit that's running when a batch is withdrawn gives way to one without it
     samples = List.filled(huge_sample_count, (List.filled(huge_class_count, 0.5), 0))
     expect upload(ann, model, samples).status() == 201
 
-    // It's fitting a class, or has read all that it will.
-    wait(each(90s, 5m + 30s))
+    // It's fitting a class, is about to tally, or has read all that it will.
+    wait(each(90s, 5m + 30s, 5m + 50s))
     expect ann.delete("{model}/batches/{batches_of(ann, model)[0].0}").status() == 204
     if each(false, true) {
       scenarios.power_loss()
