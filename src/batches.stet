@@ -146,13 +146,15 @@ fn list(caller: SignedIn<Text>, request: Request, id: Str, page: Page) -> BatchL
 }
 
 fn withdraw(caller: SignedIn<Text>, request: Request, id: Str, batch: Str) -> Response {
+  named = whole_number.parse(batch)
   database.write(request, caller, (state, tx) => {
     viewer = access.writer_for(tx)
     var model = viewer.model(state, id)
-    number = whole_number.parse(batch) else fail no_batch()
+    number = named else fail no_batch()
     if number < 1 { fail no_batch() }
     size = column_size(state, viewer, id, 0, number - 1) else fail no_batch()
-    refits.request_without(edit tx, id, edit model, size)
+    refits.ensure_job(edit tx, id, model)
+    model.withdraw_batch(size)
     remove_columns(edit state, viewer, id, model.class_count, number - 1, size)
     state.models.put(viewer.key(id), viewer.own(model))
     http.empty(204)

@@ -8,7 +8,8 @@ import ./millionths { one }
 import ./model { Fit, Model }
 import ./state { State }
 
-// A model's `fitted_count` is its latest fit's count, and the fit in memory is the one in use.
+// A model's `fitted_count` is its latest fit's count, and the fit in memory is the one in use. A
+// new fit began after the model's last withdrawal.
 pub inline fn fits_match_models(viewer: Viewer, before: State, after: State) -> Bool {
   models_match = after.models.all_changes(before.models, (key, old_row, row) => {
     model = viewer.open(row else return true)
@@ -19,6 +20,7 @@ pub inline fn fits_match_models(viewer: Viewer, before: State, after: State) -> 
       model.fits.latest == was.fits.latest + 1
         and fit_at(viewer, after, key, model.fits.latest) is some(latest)
         and viewer.open(latest).sample_count == model.fitted_count
+        and viewer.open(latest).withdrawn_count == model.withdrawn_count
     }
 
     counts_match
@@ -85,20 +87,16 @@ pub inline fn pins_move_alone(viewer: Viewer, before: State, after: State) -> Bo
   })
 }
 
-// A withdrawal asks for a fit of all that's left, and the model is fitting until it has one. No fit
-// that began before a withdrawal is saved after it.
+// A withdrawal asks for a fit of all that's left, and the model is fitting until it has one.
 pub inline fn withdrawals_are_refitted(viewer: Viewer, before: State, after: State) -> Bool {
-  after.models.all_changes(before.models, (key, old_row, row) => {
+  after.models.all_changes(before.models, (_, old_row, row) => {
     model = viewer.open(row else return true)
     was = earlier_version(viewer, old_row, model)
     has_new_fit = model.fits.latest != was.fits.latest
     if model.withdrawn_count != was.withdrawn_count {
       model.has_new_withdrawal and model.requested_count == model.sample_count and not has_new_fit
-    } else if has_new_fit {
-      stored = fit_at(viewer, after, key, model.fits.latest) else return false
-      viewer.open(stored).withdrawn_count == model.withdrawn_count and not model.has_new_withdrawal
     } else {
-      model.has_new_withdrawal == was.has_new_withdrawal
+      model.has_new_withdrawal == (was.has_new_withdrawal and not has_new_fit)
     }
   })
 }

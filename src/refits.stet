@@ -47,14 +47,12 @@ pub fn request(edit tx: Tx, id: Str, edit model: Model) {
   if model.is_fitting() and not has_job { add_job(edit tx, id) }
 }
 
-// Takes a batch out of the model's counts, and asks for a fit of the rest. A job that's running
-// gives up its fit, and is followed by another.
-pub inline fn request_without(edit tx: Tx, id: Str, edit model: Model, batch_size: Size) {
-  require 1 <= batch_size <= model.sample_count
+// For a model that's about to lose a batch in this change. A job that it already has gives up its
+// fit, and is followed by another.
+pub fn ensure_job(edit tx: Tx, id: Str, model: Model) {
+  claim tx.user_id == old tx.user_id
 
-  has_job = model.is_fitting()
-  model.withdraw_batch(batch_size)
-  if not has_job { add_job(edit tx, id) }
+  if not model.is_fitting() { add_job(edit tx, id) }
 }
 
 fn add_job(edit tx: Tx, id: Str) {

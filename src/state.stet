@@ -163,6 +163,14 @@ pub State is saved_state.Stored {
     kept_whole = tx.keeps_rule("a refit is of whole batches", whole)
     proved require kept_whole
 
+    refitted = fit_rules.withdrawals_are_refitted(viewer, before, after)
+    kept_refitted = tx.keeps_rule("a withdrawal starts a refit of what's left", refitted)
+    proved require kept_refitted
+
+    steady = fit_rules.pins_move_alone(viewer, before, after)
+    kept_steady = tx.keeps_rule("a pin changes only by itself", steady)
+    proved require kept_steady
+
     withdrawn = counts.withdrawals_are_whole(viewer, before, after)
     kept_withdrawn =
       tx.keeps_rule("a sample lasts until its batch is withdrawn or its model deleted", withdrawn)
@@ -172,10 +180,6 @@ pub State is saved_state.Stored {
     kept_agreed = tx.keeps_rule("a model agrees with its fit", agreed)
     proved require kept_agreed
 
-    refitted = fit_rules.withdrawals_are_refitted(viewer, before, after)
-    kept_refitted = tx.keeps_rule("the next fit after a withdrawal is of what's left", refitted)
-    proved require kept_refitted
-
     unchanged = fit_rules.kept_fits_stay(viewer, before, after)
     kept_unchanged = tx.keeps_rule("a fit stays the same while it's kept", unchanged)
     proved require kept_unchanged
@@ -183,10 +187,6 @@ pub State is saved_state.Stored {
     pruned = fit_rules.only_kept_fits_are_stored(viewer, before, after)
     kept_pruned = tx.keeps_rule("only kept fits are stored", pruned)
     proved require kept_pruned
-
-    steady = fit_rules.pins_move_alone(viewer, before, after)
-    kept_steady = tx.keeps_rule("a pin changes only by itself", steady)
-    proved require kept_steady
 
     tx.guard_rule(
       "a fit counts each sample once",

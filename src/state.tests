@@ -283,8 +283,8 @@ test "a sample lasts until its batch is withdrawn or its model deleted" {
   })
 }
 
-test "the next fit after a withdrawal is of what's left" {
-  rule = "the next fit after a withdrawal is of what's left"
+test "a withdrawal starts a refit of what's left" {
+  rule = "a withdrawal starts a refit of what's left"
   expect rule == broken("ann", in_use(), state => {
     withdraw(edit state, 0, 2)
     edit_model(edit state, model => model.has_new_withdrawal = false)
@@ -297,7 +297,8 @@ test "the next fit after a withdrawal is of what's left" {
     withdrawn_count: 2,
   })) is none
 
-  expect broken("ann", before, state => add_fit(edit state, fit_of(2))) == rule
+  expect broken("ann", before, state => add_fit(edit state, fit_of(2)))
+    == "a model agrees with its fit"
   expect rule == broken(
     "ann",
     before,
