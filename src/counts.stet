@@ -81,9 +81,7 @@ pub inline fn scores_are_charged(viewer: Viewer, before: State, after: State) ->
 }
 
 fn score_count(sample_count: Int, class_count: Int) -> i128 {
-  claim result == scores_in(sample_count, class_count) by {
-    unfold scores_in(sample_count, class_count)
-  }
+  claim result == scores_in(sample_count, class_count)
 
   i128(sample_count) * class_count
 }
