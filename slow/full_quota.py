@@ -31,6 +31,13 @@ with Server() as server:
     assert sum(int(row[3]) for row in rows) == 100_000_000
     assert sum(int(row[4]) for row in rows) == 100_000
 
+    # A withdrawal makes room for just as much again.
+    full.delete(f"/batches/{full.get('/batches')['batches'][200]['batch']}")
+    full.post("/batches", batch, 201)
+    other.post("/batches", small_batch, 409)
+    full.await_fit(600)
+    assert full.get()["latest_fit"] == 2
+
     call("DELETE", full.path, token=key, status=204)
     other.post("/batches", small_batch, 201)
     other.await_fit()
