@@ -1,13 +1,13 @@
 # Notes
 
 ## Open questions about the spec
-None.
+- Should a new floor reach a pinned fit? The floor's ticket says that a `ready` model calibrates with the new floor, but rule 11 says that a kept fit's answers never change. We keep rule 11. So a pinned or named fit answers with the floor that it was made with, even if that's 0 and the model shows another. To get the new floor, unpin, or pin the fit that it made.
 
 ## Rules that must always hold
 1. A higher score never gets a lower value from a class's map, and tied scores get the same value.
 2. A fit counts each of our samples exactly once: pooling keeps the total weight and the total positives.
 3. Our probabilities are each 0 to 1,000,000, and add up to exactly 1,000,000. The rounding remainder goes to the largest raw entries first, and on a tie to the lower class index.
-4. The same samples always give us the same probabilities, however they were ordered or batched.
+4. The same samples and floor always give us the same probabilities, however they were ordered or batched. A floor of 0 gives just what we got before there were floors.
 5. No other team can see or change our data.
 6. A batch that was accepted is never lost unless we withdraw it, and a refit that was accepted always happens, even after a crash.
 7. Another team's huge refit doesn't hold up our small one.
@@ -15,8 +15,10 @@ None.
 9. Once we withdraw a batch, or delete a model or our account, its samples are removed, even after a crash. A model's fits go with it.
 10. A team never has more scores in the store than its quota, even counting its deleted models' and its withdrawn batches'.
 11. For as long as a fit is kept, its number gives exactly the same probabilities and table.
-12. While a fit is pinned it is kept, and no upload, refit, withdrawal or crash changes our answers.
+12. While a fit is pinned it is kept, and no upload, refit, withdrawal, new floor or crash changes our answers.
 13. A fit made after a withdrawal is exactly what we'd have got had that batch never been uploaded.
+14. A vector that's calibrated with a floor has no probability below it.
+15. A floor never puts a class with a smaller raw entry ahead of one with a larger.
 
 ## Other rules that a user would notice
 ### Probabilities
@@ -32,12 +34,20 @@ None.
 ### Fits
 - An upload starts a refit unless it says not to, and a withdrawal always does. A team can also ask for one.
 - A refit uses all the samples that the model had when it was asked for, including those sent with `"refit": false`. Requests that come during a fit are served together by the next.
-- A model's finished fits are numbered from 1. A refit with no upload or withdrawal since the latest fit makes none.
+- A model's finished fits are numbered from 1. A refit with no upload, withdrawal or new floor since the latest fit makes none.
 - A model keeps its ten newest fits, and the ten different fits that were pinned most recently. Pinning a fit again makes it the most recent. Any other is dropped for good.
 - A request that names no fit uses the pinned one, or else the latest. Before the first, it gets 409 `not_fitted`.
 - A whole number that isn't a kept fit gets 404 `no_fit`, even if it's negative or huge, or the model has no fit yet. Anything else gets 400, including `null`, `"1"`, a number with an exponent and an empty `?fit=`. `1.0` is fit 1.
 - A team's own models are fitted one at a time.
 - Once four teams hold every worker, a small fit waits for one of their classes to finish. More teams make that longer.
+
+### Floors
+- A floor is a whole number of millionths, from 0 to 1,000,000 divided by the number of classes, rounded down. Anything else gets 400. `1000.0` is 1000.
+- Every class first gets the floor, even one that was never the label. The rest is shared in proportion to the raw entries, which a floor doesn't change. The reliability table uses the same probabilities.
+- Each fit has the floor that its model had when the fit began. So a new floor on a fitted model starts a fit, which takes the next number and counts among the ten newest. Until it's done, the model is `fitting`, and the fit in use answers with its own floor.
+- That fit leaves out the samples that are still held back by `"refit": false`. A model that has only those stays `unfitted`.
+- Setting the floor that the model already has changes nothing. Changing it and changing it back may still make a fit.
+- A fit that's running when the floor changes is finished with the floor that it began with, and another follows.
 
 ### Batches
 - A batch with any bad sample is refused whole. Samples can't be changed, and are removed only by withdrawing their batch or deleting their model.
