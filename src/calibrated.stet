@@ -1,7 +1,7 @@
 // Calibrating one score vector.
 import json { Json }
 import ./isotonic { IsotonicMap }
-import ./millionths { Millionths }
+import ./millionths { Millionths, one }
 import ./renormalize { renormalize }
 import ./score { Score }
 
@@ -14,12 +14,13 @@ pub type Calibrated {
 
 pub Calibrated is Json
 
-pub fn calibrate(maps: [IsotonicMap], scores: [Score]) -> Calibrated {
-  require scores.size == maps.size, not maps.is_empty()
+pub fn calibrate(maps: [IsotonicMap], floor: Millionths, scores: [Score]) -> Calibrated {
+  require scores.size == maps.size, not maps.is_empty(), floor * maps.size <= one
   claim result.raw.size == maps.size
   claim every class, map in maps { result.raw[class] == map.value_at(scores[class]) }
-  claim result.probabilities == renormalize(result.raw)
+  claim result.probabilities == renormalize(result.raw, floor)
+  claim every probability in result.probabilities { probability >= floor }
 
   raw = List<Millionths>.filled_by(maps.size, class => maps[class].value_at(scores[class]))
-  Calibrated { probabilities: renormalize(raw), raw }
+  Calibrated { probabilities: renormalize(raw, floor), raw }
 }

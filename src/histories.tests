@@ -86,9 +86,10 @@ fn expect_answers(client: TestClient, plain: PlainModel, named: Int?) {
   vectors: List<List<Int>> = List.filled_by(4, low => [low, (low + 1) % 4, 3 - low])
   answer = client.post("{plain.path}/calibrate", json.encode(Query { vectors, fit: named }))
   expect answer.int_at("fit") == fit and answer.int_at("fitted_samples") == samples.size
-  expect answer.json_at("results") == json.encode(vectors.map(it => calibrated.calibrate(maps, it)))
+  expect answer.json_at("results")
+    == json.encode(vectors.map(it => calibrated.calibrate(maps, 0, it)))
 
-  var sheet = reliability.tally(maps, columns).to_sheet()
+  var sheet = reliability.tally(maps, 0, columns).to_sheet()
   query = if named is none { "" } else { "?fit={fit}" }
   expect client.get("{plain.path}/reliability.csv{query}").body == sheet.take_text()
 }

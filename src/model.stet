@@ -5,6 +5,7 @@ import json { Json }
 import server/store
 import ./fit_numbers { FitNumbers }
 import ./isotonic { IsotonicMap }
+import ./millionths { Millionths }
 import ./pooling { Observation }
 import ./reliability
 
@@ -126,6 +127,7 @@ pub data Fit {
   reliability: reliability.Table,
   withdrawn_count: Size = 0,  // the model's, when the fit began
   number: Int = 1,            // Set as it's saved. One from before fits had numbers is fit 1.
+  floor: Millionths = 0,      // the model's, when the fit began
 }
 
 // The saved job that makes a Fit.

@@ -29,11 +29,13 @@ pub spec fn is_in_bin(probability: Int, at: Int) -> Bool {
 // One class's calibrated probability for each of the first `count` samples.
 pub spec fn predictions(
   maps: [IsotonicMap],
+  floor: Millionths,
   columns: [List<Observation>],
   class: Int,
   count: Int,
 ) -> [Int] {
-  range_list(0, count).map(sample => Int(probabilities_of(maps, columns, sample).get(class) else 0))
+  range_list(0, count)
+    .map(sample => Int(probabilities_of(maps, floor, columns, sample).get(class) else 0))
 }
 
 // Each bin has the counts of just those samples whose probability is in its tenth.
@@ -63,12 +65,12 @@ pub spec fn label_count(columns: [List<Observation>], sample: Int) -> Int {
 }
 
 // `columns` has the same samples for each class.
-pub fn tally(maps: [IsotonicMap], columns: [List<Observation>]) -> Table {
-  require columns.size == maps.size, not maps.is_empty()
+pub fn tally(maps: [IsotonicMap], floor: Millionths, columns: [List<Observation>]) -> Table {
+  require columns.size == maps.size, not maps.is_empty(), floor * maps.size <= one
   require every column in columns { column.size == columns[0].size }
   claim result.bins.size == maps.size
   claim every class, bins in result.bins {
-    are_bins_of(bins, predictions(maps, columns, class, columns[0].size), columns[class])
+    are_bins_of(bins, predictions(maps, floor, columns, class, columns[0].size), columns[class])
   }
 
   // Each class counts every sample once, and each of its positives once.
@@ -86,7 +88,7 @@ pub fn tally(maps: [IsotonicMap], columns: [List<Observation>]) -> Table {
   for sample in 0..columns[0].size {
     invariant tallied.bins.size == maps.size
     invariant every class, bins in tallied.bins {
-      are_bins_of(bins, predictions(maps, columns, class, sample), columns[class])
+      are_bins_of(bins, predictions(maps, floor, columns, class, sample), columns[class])
     }
 
     invariant every class, bins in tallied.bins {
@@ -100,17 +102,17 @@ pub fn tally(maps: [IsotonicMap], columns: [List<Observation>]) -> Table {
     }
 
     spec was = tallied.bins
-    probabilities = probabilities_of(maps, columns, sample)
+    probabilities = probabilities_of(maps, floor, columns, sample)
     tallied.add_sample(probabilities, columns, sample)
     prove every class, bins in tallied.bins {
-      are_bins_of(bins, predictions(maps, columns, class, sample + 1), columns[class])
+      are_bins_of(bins, predictions(maps, floor, columns, class, sample + 1), columns[class])
     } by {
-      prove predictions(maps, columns, class, sample + 1)
-        == predictions(maps, columns, class, sample) + [Int(probabilities[class])]
+      prove predictions(maps, floor, columns, class, sample + 1)
+        == predictions(maps, floor, columns, class, sample) + [Int(probabilities[class])]
       one_more_sample(
         bins,
         was[class],
-        predictions(maps, columns, class, sample),
+        predictions(maps, floor, columns, class, sample),
         probabilities[class],
         columns[class],
       )
@@ -122,10 +124,11 @@ pub fn tally(maps: [IsotonicMap], columns: [List<Observation>]) -> Table {
 
 fn probabilities_of(
   maps: [IsotonicMap],
+  floor: Millionths,
   columns: [List<Observation>],
   sample: Int,
 ) -> List<Millionths> {
-  calibrated.calibrate(maps, columns.map(column => column[sample].score)).probabilities
+  calibrated.calibrate(maps, floor, columns.map(column => column[sample].score)).probabilities
 }
 
 fn Table.add_sample(

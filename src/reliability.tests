@@ -3,6 +3,7 @@ expect bin_of(899_999) == 8 and bin_of(900_000) == 9 and bin_of(1_000_000) == 9
 
 type FewScores = Int where 0 <= it <= 5
 type Label = Int where 0 <= it <= 2
+type Floor = Int where 0 <= it <= 333_333
 data Sample { scores: [FewScores; 3], label: Label }
 
 fn columns_of(samples: [Sample]) -> List<List<Observation>> {
@@ -14,13 +15,14 @@ fn columns_of(samples: [Sample]) -> List<List<Observation>> {
 test "each class counts every sample once, however they're split" (
   a: List<Sample>,
   b: List<Sample>,
+  floor: Floor,
 ) {
   samples = a + b
   if samples.is_empty() { return }
   maps = columns_of(samples).map(column => isotonic.fit(column))
-  var joined = tally(maps, columns_of(a))
-  joined.add(tally(maps, columns_of(b)))
-  expect joined == tally(maps, columns_of(samples))
+  var joined = tally(maps, floor, columns_of(a))
+  joined.add(tally(maps, floor, columns_of(b)))
+  expect joined == tally(maps, floor, columns_of(samples))
 
   for class, bins in joined.bins {
     expect bins.sum(bin => bin.samples) == samples.size
@@ -28,6 +30,7 @@ test "each class counts every sample once, however they're split" (
   }
 
   expect joined.bins.sum(bins => bins.sum(bin => bin.total_predicted)) == samples.size * 1_000_000
+  expect joined.bins.all(bins => bins.all(bin => bin.total_predicted >= bin.samples * floor))
 }
 
 test "the largest model's rates don't overflow" {

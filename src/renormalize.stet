@@ -1,45 +1,49 @@
 // Turns the maps' raw values for one score vector into probabilities that add up to exactly one.
 import ./millionths { Millionths, one }
 
-// A class's part of 1,000,000, rounded down. If every raw entry is 0, the classes are equal.
-pub spec fn rounded_down(raw: [Millionths], class: Int) -> Int {
+// A class's floor, and its part of what the floors leave of 1,000,000, rounded down. If every raw
+// entry is 0, the classes are equal.
+pub spec fn rounded_down(raw: [Millionths], floor: Int, class: Int) -> Int {
   if class < 0 or class >= raw.size { return 0 }
-  if raw.sum() == 0 { 1_000_000 / raw.size } else { raw[class] * 1_000_000 / raw.sum() }
+  left = 1_000_000 - floor * raw.size
+  floor + if raw.sum() == 0 { left / raw.size } else { raw[class] * left / raw.sum() }
 }
 
-pub fn renormalize(raw: [Millionths]) -> List<Millionths> {
-  require not raw.is_empty()
+pub fn renormalize(raw: [Millionths], floor: Millionths) -> List<Millionths> {
+  require not raw.is_empty(), floor * raw.size <= one
   claim result.size == raw.size and result.sum() == 1_000_000
-  claim every class in 0..raw.size { 0 <= result[class] - rounded_down(raw, class) <= 1 }
+  claim every probability in result { probability >= floor }
+  claim every class in 0..raw.size { 0 <= result[class] - rounded_down(raw, floor, class) <= 1 }
 
   // The remainder goes to the largest raw entries first, and on a tie to the lower class.
   claim every a in 0..raw.size {
     every b in 0..raw.size {
-      if (raw[a] > raw[b] or (raw[a] == raw[b] and a < b)) and result[b] > rounded_down(raw, b) {
-        result[a] > rounded_down(raw, a)
+      if (raw[a] > raw[b] or (raw[a] == raw[b] and a < b))
+          and result[b] > rounded_down(raw, floor, b) {
+        result[a] > rounded_down(raw, floor, a)
       }
     }
   }
 
-  // Rounding never puts a less likely class ahead of a likelier one.
+  // Neither the floor nor rounding ever puts a less likely class ahead of a likelier one.
   claim every a in 0..raw.size {
     every b in 0..raw.size {
       if raw[a] > raw[b] { result[a] >= result[b] }
     }
   }
 
-  // Nor does it give a chance to a class that has none.
+  // A class that has no chance gets just the floor.
   claim every class in 0..raw.size {
-    if raw[class] == 0 and raw.sum() > 0 { result[class] == 0 }
+    if raw[class] == 0 and raw.sum() > 0 { result[class] == floor }
   }
 
-  var shares = shares_rounded_down(raw)
+  var shares = shares_rounded_down(raw, floor)
   remainder = one - shares.sum()
   order = largest_first(raw)
-  spec floors = shares
+  spec rounded = shares
   for turn in 0..remainder {
-    invariant shares.size == raw.size and shares.sum() == floors.sum() + turn
-    invariant every k in 0..order.size { shares[order[k]] == floors[order[k]] + Int(k < turn) }
+    invariant shares.size == raw.size and shares.sum() == rounded.sum() + turn
+    invariant every k in 0..order.size { shares[order[k]] == rounded[order[k]] + Int(k < turn) }
 
     shares[order[turn]] += 1
   }
@@ -47,24 +51,27 @@ pub fn renormalize(raw: [Millionths]) -> List<Millionths> {
   shares
 }
 
-fn shares_rounded_down(raw: [Millionths]) -> List<Millionths> {
-  require not raw.is_empty()
+fn shares_rounded_down(raw: [Millionths], floor: Millionths) -> List<Millionths> {
+  require not raw.is_empty(), floor * raw.size <= one
   claim result.size == raw.size and 0 <= 1_000_000 - result.sum() < raw.size
-  claim every class in 0..raw.size { result[class] == rounded_down(raw, class) }
+  claim every class in 0..raw.size { result[class] == rounded_down(raw, floor, class) }
   claim if raw.sum() > 0 { 1_000_000 - result.sum() <= raw.count(entry => entry > 0) }
 
   total: Int = raw.sum()
-  if total == 0 { return List<Millionths>.filled(raw.size, one / raw.size) }
+  left = one - floor * raw.size
+  if total == 0 {
+    return List<Millionths>.filled(raw.size, floor + left / raw.size)
+  }
 
   var shares = List<Millionths>()
   for at, entry in raw {
     invariant shares.size == at
-      and every class in 0..at { shares[class] == rounded_down(raw, class) }
+      and every class in 0..at { shares[class] == rounded_down(raw, floor, class) }
     invariant 0
-      <= raw[..at].sum() * one - shares.sum() * total
+      <= raw[..at].sum() * left - (shares.sum() - floor * at) * total
       <= raw[..at].count(it => it > 0) * (total - 1)
 
-    shares.push(entry * one / total)
+    shares.push(floor + entry * left / total)
   }
 
   shares

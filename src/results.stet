@@ -24,7 +24,8 @@ fn calibrate(caller: SignedIn<Text>, request: Request, id: Str, query: Query) ->
     vectors.check_count(query.vectors.size, fit.maps.size)
     var results = List<Calibrated>()
     for at, numbers in query.vectors {
-      results.push(calibrated.calibrate(fit.maps, vectors.read(numbers, at, fit.maps.size)))
+      scores = vectors.read(numbers, at, fit.maps.size)
+      results.push(calibrated.calibrate(fit.maps, fit.floor, scores))
     }
 
     Answer { fit: fit.number, fitted_samples: fit.sample_count, results }

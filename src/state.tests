@@ -63,7 +63,7 @@ fn withdraw(edit state: State, first: Int, size: Size) {
 fn fit_of(sample_count: Size) -> Fit {
   columns = List.filled_by(2, class => observations(class, sample_count))
   maps = columns.map(column => isotonic.fit(column))
-  Fit { sample_count, maps, reliability: reliability.tally(maps, columns) }
+  Fit { sample_count, maps, reliability: reliability.tally(maps, 0, columns) }
 }
 
 fn add_fit(edit state: State, fit: Fit) {

@@ -104,7 +104,7 @@ fn tally(piece: TallyPiece) -> Tallied {
     columns.push(take stretch.observations)
   }
 
-  part = cores.compute(() => reliability.tally(maps, columns)) else fail stopped()
+  part = cores.compute(() => reliability.tally(maps, 0, columns)) else fail stopped()
   Tallied { part, sample_count: columns[0].size, end }
 }
 
