@@ -110,6 +110,11 @@ pub fn model_at(viewer: Viewer, state: State, key: (Text, Text)) -> Model? {
 pub fn earlier_version(viewer: Viewer, old_row: Private<Model>?, model: Model) -> Model {
   match old_row {
     some(stored) => copy viewer.open(stored)
-    none => Model { name: model.name, class_count: model.class_count }
+    none => Model {
+      name: model.name,
+      class_count: model.class_count,
+      floor: 0,
+      has_new_floor: false,
+    }
   }
 }

@@ -101,8 +101,8 @@ pub inline fn withdrawals_are_refitted(viewer: Viewer, before: State, after: Sta
   })
 }
 
-// A new fit follows a withdrawal or has more samples than the last, and its table has counted each
-// of them once.
+// A new fit follows a withdrawal or a new floor, or has more samples than the last, and its table
+// has counted each of them once.
 pub inline fn fits_are_complete(viewer: Viewer, before: State, after: State) -> Bool {
   after.models.all_changes(before.models, (key, old_row, row) => {
     model = viewer.open(row else return true)
@@ -110,7 +110,7 @@ pub inline fn fits_are_complete(viewer: Viewer, before: State, after: State) -> 
     if model.fits.latest == was.fits.latest { return true }
     stored = fit_at(viewer, after, key, model.fits.latest) else return false
     fit = viewer.open(stored)
-    (was.has_new_withdrawal or fit.sample_count > was.fitted_count)
+    (was.has_new_withdrawal or was.has_new_floor or fit.sample_count > was.fitted_count)
       and is_complete(fit, model.class_count)
   })
 }

@@ -14,6 +14,7 @@ pub fn add(edit state: State, viewer: Viewer, id: Str, edit model: Model, take f
   model.fits.add()
   model.fitted_count = fit.sample_count
   model.has_new_withdrawal = false
+  model.has_new_floor = fit.floor != model.floor  // It may have changed during the fit.
   fit.number = model.fits.latest
   if model.fits.is_pinned {
     state.spare_fits.insert((viewer.team(), id, model.fits.latest), viewer.own(fit))

@@ -10,6 +10,7 @@ fn set_up_team(name: Str) -> Customer {
   model = create_model(owner, 2, "{name}'s pets")
   _ = upload(owner, model, [([0.2, 0.8], 1), ([0.6, 0.4], 0)])
   _ = owner.post("{model}/batches", `{"samples":[{"scores":[1,2],"label":0}],"refit":false}`)
+  _ = owner.put("{model}/floor", `{"floor":1000}`)
   await_fit(owner, model)
   _ = owner.post("{model}/calibrate", `{"vectors":[[0.3,0.7],[2,0.5]]}`)
   _ = owner.post("{model}/calibrate", `{"vectors":[[0.3,0.7]],"fit":1}`)

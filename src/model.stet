@@ -5,7 +5,7 @@ import json { Json }
 import server/store
 import ./fit_numbers { FitNumbers }
 import ./isotonic { IsotonicMap }
-import ./millionths { Millionths }
+import ./millionths { Millionths, one }
 import ./pooling { Observation }
 import ./reliability
 
@@ -28,6 +28,8 @@ pub data Model {
   quota_used: Size = 0,       // in scores
   fits: FitNumbers = FitNumbers(),
   has_new_withdrawal: Bool = false,  // since the latest fit
+  floor: Millionths = 0,
+  has_new_floor: Bool = false,  // since the latest fit began
 } where requested_count <= sample_count and (fitted_count <= requested_count or has_new_withdrawal)
 
 pub Model is store.Row {
@@ -57,7 +59,9 @@ data ModelV1 {
 
 pub ModelV1 is store.Row
 
-pub fn Model.is_fitting(self) -> Bool { @fitted_count < @requested_count or @has_new_withdrawal }
+pub fn Model.is_fitting(self) -> Bool {
+  @fitted_count < @requested_count or @has_new_withdrawal or @has_new_floor
+}
 
 // This is also the number that the next sample gets.
 pub fn Model.uploaded_count(self) -> Int { @sample_count + @withdrawn_count }
@@ -112,6 +116,23 @@ pub fn Model.withdraw_batch(edit self, size: Size) {
   @sample_count -= size
   @withdrawn_count += size
   @quota_used -= max(size, min_charged_samples) * @class_count
+}
+
+// A fit keeps the floor that it was made with, so a model that has one needs another.
+pub fn Model.set_floor(edit self, floor: Int) {
+  claim succeeds == (0 <= floor and floor * @class_count <= 1_000_000)
+  claim if succeeds { @floor == floor }
+  claim if fails or floor == old @floor { identical(self, old self) }
+  claim if @floor != old @floor and @fits.latest > 0 { @is_fitting() }
+  claim identical(self, Model { ..old self, floor: @floor, has_new_floor: @has_new_floor })
+
+  highest = one / @class_count
+  if not (0 <= floor <= highest) {
+    fail error.bad_request("this model's floor must be 0 to {highest}", code: "bad_floor")
+  }
+
+  if floor != @floor and @fits.latest > 0 { @has_new_floor = true }
+  @floor = floor
 }
 
 // One batch, as one class sees it. Batches are stored this way so that fitting a class reads only

@@ -14,6 +14,7 @@ pub fn add_routes(edit router: http.Router<Text>) {
   router.read("GET /models/:id", show)
   router.write("DELETE /models/:id", delete)
   router.write("POST /models/:id/refit", refit)
+  router.write("PUT /models/:id/floor", set_floor)
 }
 
 // Responses have their own type, so that a field added to the stored Model isn't sent by accident.
@@ -27,6 +28,7 @@ pub data ModelView {
   fit: Int?,
   latest_fit: Int?,
   pinned: Bool,
+  floor: Int,
 }
 
 pub ModelView is Json { writes_null = true }
@@ -42,6 +44,7 @@ pub fn view(id: Str, model: Model) -> ModelView {
     fit: model.fits.in_use(),
     latest_fit: if model.fits.latest == 0 { none } else { model.fits.latest },
     pinned: model.fits.is_pinned,
+    floor: model.floor,
   }
 }
 
@@ -92,5 +95,17 @@ fn refit(caller: SignedIn<Text>, request: Request, id: Str) -> Response {
     refits.request(edit tx, id, edit model)
     state.models.put(viewer.key(id), viewer.own(model))
     Accepted(view(id, model)).respond()
+  })
+}
+
+data NewFloor is Json { floor: Int }
+
+fn set_floor(caller: SignedIn<Text>, request: Request, id: Str, new: NewFloor) -> Response {
+  database.write(request, caller, (state, tx) => {
+    viewer = access.writer_for(tx)
+    var model = viewer.model(state, id)
+    refits.request_floor(edit tx, id, edit model, new.floor)
+    state.models.put(viewer.key(id), viewer.own(model))
+    http.json_of(200, view(id, model))
   })
 }

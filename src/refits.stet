@@ -47,6 +47,14 @@ pub fn request(edit tx: Tx, id: Str, edit model: Model) {
   if model.is_fitting() and not has_job { add_job(edit tx, id) }
 }
 
+// Sets the floor, and asks for a fit with it if the model needs one. That takes no samples that are
+// being held back. The caller saves `model` in the same change.
+pub fn request_floor(edit tx: Tx, id: Str, edit model: Model, floor: Int) {
+  has_job = model.is_fitting()
+  model.set_floor(floor)
+  if model.is_fitting() and not has_job { add_job(edit tx, id) }
+}
+
 // For a model that's about to lose a batch in this change. A job that it already has gives up its
 // fit, and is followed by another.
 pub fn ensure_job(edit tx: Tx, id: Str, model: Model) {
@@ -69,6 +77,7 @@ fn run(job: jobs.Job<Refit>, piece_size: Size) -> Fit? {
       class_count: model.class_count,
       sample_count: model.requested_count,
       withdrawn_count: model.withdrawn_count,
+      floor: model.floor,
     }
 
     some(workers.fit(source, piece_size))

@@ -82,6 +82,10 @@ pub fn pin_fit(team: TestClient, model: Str, fit: Int) -> Reply {
   team.put("{model}/pin", json.object().put("fit", fit).finish())
 }
 
+pub fn set_floor(team: TestClient, model: Str, floor: Int) -> Reply {
+  team.put("{model}/floor", json.object().put("floor", floor).finish())
+}
+
 // Each listed batch's number and size.
 pub fn batches_of(team: TestClient, model: Str, query: Str = "") -> List<(Int, Int)> {
   listed = json.parse(team.get("{model}/batches{query}").body)

@@ -13,6 +13,7 @@ import server/store
 import server/work_queue
 import ./access
 import ./isotonic { IsotonicMap }
+import ./millionths { Millionths }
 import ./model { Fit, Refit }
 import ./pooling { Observation }
 import ./reliability
@@ -34,6 +35,7 @@ pub data Source {
   class_count: Size,
   sample_count: Size,
   withdrawn_count: Size,
+  floor: Millionths,  // the model's, when the fit began
 }
 
 // Fits the maps of the classes `first..end`.
@@ -80,6 +82,7 @@ pub fn fit(source: Source, piece_size: Size) -> Fit {
     maps,
     reliability: whole,
     withdrawn_count: source.withdrawn_count,
+    floor: source.floor,
   }
 }
 
@@ -104,7 +107,7 @@ fn tally(piece: TallyPiece) -> Tallied {
     columns.push(take stretch.observations)
   }
 
-  part = cores.compute(() => reliability.tally(maps, 0, columns)) else fail stopped()
+  part = cores.compute(() => reliability.tally(maps, source.floor, columns)) else fail stopped()
   Tallied { part, sample_count: columns[0].size, end }
 }
 

@@ -1,0 +1,132 @@
+import server/scenarios { TestClient }
+import ./scenes {
+  await_fit, batch_a, batch_c, create_model, fit_batch, kept_fits, pipeline_of, refusal_of,
+  set_floor, sign_up, with_server, withdraw_batch,
+}
+
+// Vectors for a model of two classes.
+const even = "[0.6,0.4]"
+const lopsided = "[0.9,0.1]"
+
+// A batch for a model of three.
+const batch_d: List<(List<F64>, Int)> = [
+  ([0.7, 0.2, 0.1], 0),
+  ([0.6, 0.3, 0.1], 0),
+  ([0.7, 0.3, 0.0], 1),
+  ([0.1, 0.8, 0.1], 1),
+  ([0.2, 0.2, 0.6], 2),
+]
+
+fn calibrate_one(team: TestClient, model: Str, vector: Str) -> scenarios.Reply {
+  team.post("{model}/calibrate", `{"vectors":[` + vector + "]}")
+}
+
+fn probabilities(team: TestClient, model: Str, vector: Str) -> Text {
+  calibrate_one(team, model, vector).json_at("results.0.probabilities")
+}
+
+fn raw(team: TestClient, model: Str, vector: Str) -> Text {
+  calibrate_one(team, model, vector).json_at("results.0.raw")
+}
+
+// Sets the floor, and waits until it's fitted.
+fn fit_floor(team: TestClient, model: Str, floor: Int) {
+  reply = set_floor(team, model, floor)
+  expect reply.status() == 200 and reply.int_at("floor") == floor
+  await_fit(team, model)
+}
+
+test "a floor lasts through a crash, an upload and a withdrawal, and 0 takes it away"
+    with scenarios {
+  with_server(() => {
+    ann = pipeline_of(sign_up("ann"), "ann")
+    model = create_model(ann, 2)
+    _ = fit_batch(ann, model, batch_a)
+    first_table = ann.get("{model}/reliability.csv").body
+    expect ann.get(model).int_at("floor") == 0
+    expect probabilities(ann, model, lopsided) == "[1000000,0]"
+
+    fit_floor(ann, model, 1_000)
+    expect probabilities(ann, model, lopsided) == "[999000,1000]"
+    expect raw(ann, model, lopsided) == "[1000000,0]"
+    expect probabilities(ann, model, even) == "[500000,500000]"
+
+    expect set_floor(ann, model, 100_000).status() == 200
+    scenarios.kill()
+    scenarios.start([])
+    await_fit(ann, model)
+    expect probabilities(ann, model, lopsided) == "[900000,100000]"
+    expect ann.get("{model}/reliability.csv").body.lines().filter(row => row.starts_with("0,")) == [
+      "0,100000,199999,1,0,100000,0",
+      "0,500000,599999,2,1,500000,500000",
+      "0,900000,1000000,1,1,900000,1000000",
+    ]
+
+    c = fit_batch(ann, model, batch_c)
+    expect probabilities(ann, model, even) == "[700000,300000]"
+    expect raw(ann, model, even) == "[750000,250000]"
+    expect withdraw_batch(ann, model, c).status() == 204
+    await_fit(ann, model)
+    expect probabilities(ann, model, even) == "[500000,500000]"
+    expect probabilities(ann, model, lopsided) == "[900000,100000]"
+
+    fit_floor(ann, model, 0)
+    expect probabilities(ann, model, lopsided) == "[1000000,0]"
+    expect ann.get("{model}/reliability.csv").body == first_table
+  })
+}
+
+test "a floor is a whole number that every class can have, on the team's own model" with scenarios {
+  with_server(() => {
+    (ann, bo) = (sign_up("ann"), sign_up("bo"))
+    model = create_model(ann, 2)
+    _ = fit_batch(ann, model, batch_a)
+    shown = ann.get(model).body
+    for floor in ["500001", "-1", "0.5", `"1000"`, "null", "true", "99999999999999999999"] {
+      expect ann.put("{model}/floor", `{"floor":` + floor + "}").status() == 400
+    }
+
+    expect ann.put("{model}/floor", each("", `{}`)).status() == 400
+    for path in [model, "/models/unknown"] {
+      refusal = set_floor(bo, path, each(1_000, 500_001))
+      expect refusal.status() == 404 and refusal.body == bo.get("/models/unknown").body
+    }
+
+    expect ann.get(model).body == shown
+    expect ann.put("{model}/floor", `{"floor":1000.0}`).int_at("floor") == 1_000
+    fit_floor(ann, model, 500_000)
+    expect probabilities(ann, model, lopsided) == "[500000,500000]"
+  })
+}
+
+test "a floor that's set before any samples is used by the first fit" with scenarios {
+  with_server(() => {
+    ann = sign_up("ann")
+    (model, vector) = (create_model(ann, 3), "[0.65,0.3,0.05]")
+    expect set_floor(ann, model, 1_000).text_at("status") == "unfitted"
+    expect refusal_of(calibrate_one(ann, model, vector)) == "409 not_fitted"
+    _ = fit_batch(ann, model, batch_d)
+    expect kept_fits(ann, model) == [1]
+    expect probabilities(ann, model, vector) == "[570715,428285,1000]"
+    expect raw(ann, model, vector) == "[666667,500000,0]"
+    expect probabilities(ann, model, "[0,0,0]") == "[333334,333333,333333]"
+
+    expect refusal_of(set_floor(ann, model, 333_334)) == "400 bad_floor"
+    fit_floor(ann, model, 333_333)
+    expect probabilities(ann, model, vector) == "[333334,333333,333333]"
+  })
+}
+
+test "setting the floor that a model has changes nothing" with scenarios {
+  with_server(() => {
+    ann = sign_up("ann")
+    model = create_model(ann, 2)
+    _ = fit_batch(ann, model, batch_a)
+    floor = each(0, 1_000)
+    fit_floor(ann, model, floor)
+    shown = ann.get(model).body
+    expect set_floor(ann, model, floor).body == shown
+    scenarios.wait(1m)
+    expect ann.get(model).body == shown
+  })
+}
