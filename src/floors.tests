@@ -1,7 +1,8 @@
+import tasks
 import server/scenarios { TestClient }
 import ./scenes {
-  await_fit, batch_a, batch_c, create_model, fit_batch, kept_fits, pipeline_of, refusal_of,
-  set_floor, sign_up, with_server, withdraw_batch,
+  answer_of, await_fit, batch_a, batch_c, calibrate, pin_fit, upload, create_model, fit_batch,
+  kept_fits, pipeline_of, refusal_of, set_floor, sign_up, with_server, withdraw_batch,
 }
 
 // Vectors for a model of two classes.
@@ -128,5 +129,63 @@ test "setting the floor that a model has changes nothing" with scenarios {
     expect set_floor(ann, model, floor).body == shown
     scenarios.wait(1m)
     expect ann.get(model).body == shown
+  })
+}
+
+test "a pinned or named fit keeps the floor that it was made with" with scenarios {
+  with_server(() => {
+    ann = sign_up("ann")
+    model = create_model(ann, 2)
+    _ = fit_batch(ann, model, batch_a + batch_c)
+    first_table = ann.get("{model}/reliability.csv").body
+    expect pin_fit(ann, model, 1).status() == 200
+    fit_floor(ann, model, 100_000)
+    expect answer_of(calibrate(ann, model)) == (1, 6, "[750000,250000]")
+    expect ann.get("{model}/reliability.csv").body == first_table
+    expect answer_of(calibrate(ann, model, "2")) == (2, 6, "[700000,300000]")
+
+    expect ann.delete("{model}/pin").status() == 200
+    expect answer_of(calibrate(ann, model)) == (2, 6, "[700000,300000]")
+    fit_floor(ann, model, 0)
+    expect answer_of(calibrate(ann, model, "2")) == (2, 6, "[700000,300000]")
+    expect ann.get("{model}/reliability.csv?fit=1").body == first_table
+  })
+}
+
+test "a new floor leaves out the batches that are held back" with scenarios {
+  with_server(() => {
+    ann = sign_up("ann")
+    (fitted, unfitted) = (create_model(ann, 2), create_model(ann, 2))
+    _ = fit_batch(ann, fitted, batch_a)
+    held = `{"samples":[{"scores":[0.9,0.1],"label":1}],"refit":false}`
+    for model in [fitted, unfitted] {
+      expect ann.post("{model}/batches", held).status() == 201
+      expect set_floor(ann, model, 1_000).status() == 200
+    }
+
+    await_fit(ann, fitted)
+    expect ann.get(fitted).int_at("fitted_samples") == 4
+    expect probabilities(ann, fitted, lopsided) == "[999000,1000]"
+    scenarios.wait(1m)
+    expect ann.get(unfitted).text_at("status") == "unfitted"
+  })
+}
+
+test "whatever fails while floors and a batch arrive together, a ready model uses its floor"
+    with scenarios {
+  set_time_limit(120s)
+  with_server(() => {
+    ann = sign_up("ann")
+    model = create_model(ann, 2)
+    _ = fit_batch(ann, model, batch_a)
+    replies = simulate(() => tasks.map_index(3, caller => {
+      if caller == 2 { upload(ann, model, batch_c) } else { set_floor(ann, model, caller * 1_000) }
+    }))
+
+    await_fit(ann, model)
+    floor = ann.get(model).int_at("floor")
+    expect floor == 0 or floor == 1_000
+    expect probabilities(ann, model, lopsided) == "[{1_000_000 - floor},{floor}]"
+    if replies[2].end is :status(201) { expect ann.get(model).int_at("fitted_samples") == 6 }
   })
 }

@@ -8,7 +8,9 @@ import ./calibrated
 import ./isotonic
 import ./pooling { Observation }
 import ./reliability
-import ./scenes { await_fit, batches_of, create_model, kept_fits, pin_fit, sign_up, with_server }
+import ./scenes {
+  await_fit, batches_of, create_model, kept_fits, pin_fit, set_floor, sign_up, with_server,
+}
 
 type Team = ann | bo
 type FewScores = Int where 0 <= it <= 3
@@ -17,13 +19,17 @@ data Sample { scores: [FewScores; 3], label: Label }
 type Samples = List<Sample> where 1 <= it.size <= 4
 data Batch is json.Json { samples: Samples, refit: Bool }
 
-// A u8 picks one of the model's batches or fits, including those that are gone.
+// The last is too high for three classes.
+const floors: List<Int> = [0, 1_000, 150_000, 333_333, 333_334]
+
+// A u8 picks one of those, or one of the model's batches or fits, including those that are gone.
 type Action =
   | upload(Team, Batch)
   | refit(Team)
   | withdraw(Team, u8)
   | pin(Team, u8)
   | unpin(Team)
+  | set_floor(Team, u8)
   | replace_model(Team)
   | cut_power
   | check(Team)
@@ -31,13 +37,15 @@ type Action =
 type Actions = List<Action> where it.size <= 12
 
 data PlainBatch { number: Int, samples: List<Sample>, is_withdrawn: Bool = false }
+data PlainFit { samples: List<Sample>, floor: Int }
 
-// It forgets nothing. `fits` has the samples of each fit that has been asked for, from fit 1.
+// It forgets nothing. `fits` has each fit that has been asked for, from fit 1.
 data PlainModel {
   path: Text,
   batches: List<PlainBatch> = [],
   has_changed: Bool = false,
-  fits: List<List<Sample>> = [],
+  floor: Int = 0,
+  fits: List<PlainFit> = [],
   pins: List<Int> = [],
   pinned: Int? = none,
 }
@@ -49,7 +57,7 @@ fn PlainModel.remaining(self) -> List<PlainBatch> {
 fn PlainModel.samples(self) -> List<Sample> { @remaining().flat_map(batch => copy batch.samples) }
 
 fn PlainModel.refit(edit self) {
-  if @has_changed { @fits.push(@samples()) }
+  if @has_changed { @fits.push(PlainFit { samples: @samples(), floor: @floor }) }
   @has_changed = false
 }
 
@@ -62,6 +70,7 @@ fn PlainModel.kept(self) -> List<Int> {
 
 fn expect_same(client: TestClient, plain: PlainModel) {
   expect client.get(plain.path).int_at("samples") == plain.samples().size
+  expect client.get(plain.path).int_at("floor") == plain.floor
   expect batches_of(client, plain.path) == plain.remaining().map(it => (it.number, it.samples.size))
   if plain.fits.is_empty() {
     expect client.get(plain.path).text_at("status") == "unfitted"
@@ -77,7 +86,7 @@ fn expect_same(client: TestClient, plain: PlainModel) {
 
 fn expect_answers(client: TestClient, plain: PlainModel, named: Int?) {
   fit = named else plain.pinned else plain.fits.size
-  samples = plain.fits[fit - 1]
+  PlainFit { samples, floor } = plain.fits[fit - 1]
   columns = List.filled_by(3, class => samples.map(sample => {
     Observation { score: sample.scores[class], is_positive: sample.label == class }
   }))
@@ -87,9 +96,9 @@ fn expect_answers(client: TestClient, plain: PlainModel, named: Int?) {
   answer = client.post("{plain.path}/calibrate", json.encode(Query { vectors, fit: named }))
   expect answer.int_at("fit") == fit and answer.int_at("fitted_samples") == samples.size
   expect answer.json_at("results")
-    == json.encode(vectors.map(it => calibrated.calibrate(maps, 0, it)))
+    == json.encode(vectors.map(it => calibrated.calibrate(maps, floor, it)))
 
-  var sheet = reliability.tally(maps, 0, columns).to_sheet()
+  var sheet = reliability.tally(maps, floor, columns).to_sheet()
   query = if named is none { "" } else { "?fit={fit}" }
   expect client.get("{plain.path}/reliability.csv{query}").body == sheet.take_text()
 }
@@ -150,6 +159,17 @@ fn pin(client: TestClient, edit plain: PlainModel, pick: u8) {
   plain.pinned = fit
 }
 
+// A new floor changes no raw value, so its fit has the samples of the last.
+fn change_floor(client: TestClient, edit plain: PlainModel, pick: u8) {
+  settle(client, plain)
+  floor = floors[Int(pick) % floors.size]
+  status = set_floor(client, plain.path, floor).status()
+  expect status == if 3 * floor <= 1_000_000 { 200 } else { 400 }
+  if status != 200 or floor == plain.floor { return }
+  plain.floor = floor
+  if plain.fits.last() is some(latest) { plain.fits.push(PlainFit { ..latest, floor }) }
+}
+
 fn play(actions: [Action]) {
   clients = Team.all.map(team => sign_up(team.name))
   var models = clients.map(client => PlainModel { path: create_model(client, 3) })
@@ -163,6 +183,7 @@ fn play(actions: [Action]) {
         expect clients[Int(team)].delete("{models[Int(team)].path}/pin").status() == 200
         models[Int(team)].pinned = none
       }
+      :set_floor(team, pick) => change_floor(clients[Int(team)], edit models[Int(team)], pick)
       :replace_model(team) => {
         expect clients[Int(team)].delete(models[Int(team)].path).status() == 204
         models[Int(team)] = PlainModel { path: create_model(clients[Int(team)], 3) }
@@ -188,16 +209,17 @@ test "each team's answers come from just the samples it asked to fit" (actions: 
 test "a long history keeps just the fits that it should" with scenarios {
   set_time_limit(120s)
   var rng = random.new(each(1, 2)), actions = List<Action>()
-  for _ in 0..150 {
+  for _ in 0..165 {
     sample = Sample { scores: [rng.below(4), rng.below(4), rng.below(4)], label: rng.below(3) }
     pick = u8(rng.below(256))
-    actions.push(match rng.below(20) {
+    actions.push(match rng.below(22) {
       0..=5 => :upload(:ann, Batch { samples: [sample], refit: pick % 4 != 0 })
       6..=8 => :withdraw(:ann, pick)
       9..=15 => :pin(:ann, pick)
       16 => :unpin(:ann)
       17 => :refit(:ann)
       18 => :cut_power
+      19..=20 => :set_floor(:ann, pick)
       else => :check(:ann)
     })
   }

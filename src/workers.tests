@@ -9,7 +9,7 @@ import ./batches
 import ./models
 import ./refits
 import ./results
-import ./scenes { await_fit, batches_of, create_model, sign_up, upload }
+import ./scenes { await_fit, batches_of, create_model, set_floor, sign_up, upload }
 
 // Pieces are smaller here, and each class of a huge model fills one.
 const piece_size = 1_000
@@ -151,6 +151,51 @@ test "a fit that's running when a batch is withdrawn gives way to one without it
     expect ann.get(model).int_at("fitted_samples") == huge_sample_count
     answer = ann.post("{model}/calibrate", `{"vectors":[[1,1,1,1,1]]}`)
     expect answer.json_at("results.0.raw") == "[1000000,0,0,0,0]"
+  })
+}
+
+// The fit that answers, and what it gives a class that was never the label.
+fn floor_in_use(team: TestClient, model: Str) -> (Int, Int) {
+  answer = team.post("{model}/calibrate", `{"vectors":[[1,1,1,1,1]]}`)
+  (answer.int_at("fit"), answer.int_at("results.0.probabilities.1"))
+}
+
+test "a fit that's running when the floor changes is followed by one with the new floor"
+    with scenarios {
+  set_time_limit(120s)
+  scenarios.run(main, () => {
+    ann = sign_up("ann")
+    model = start_fit(ann, huge_class_count)
+
+    // It's fitting a class, is about to tally, or has read all that it will.
+    wait(each(90s, 5m + 30s, 5m + 50s))
+    expect set_floor(ann, model, 1_000).status() == 200
+    wait(5m)
+    expect not is_ready(ann, model) and floor_in_use(ann, model) == (1, 0)
+    if each(false, true) {
+      scenarios.power_loss()
+      scenarios.start([])
+    }
+
+    await_fit(ann, model)
+    expect floor_in_use(ann, model) == (2, 1_000)
+  })
+}
+
+test "a floor that's changed back during its fit isn't the one that a ready model uses"
+    with scenarios {
+  set_time_limit(120s)
+  scenarios.run(main, () => {
+    ann = sign_up("ann")
+    model = start_fit(ann, huge_class_count)
+    await_fit(ann, model)
+    expect set_floor(ann, model, 1_000).text_at("status") == "fitting"
+    wait(90s)
+    expect set_floor(ann, model, 0).text_at("status") == "fitting"
+    await_fit(ann, model)
+    expect floor_in_use(ann, model) == (3, 0)
+    wait(15m)
+    expect is_ready(ann, model) and floor_in_use(ann, model) == (3, 0)
   })
 }
 
