@@ -101,6 +101,32 @@ pub inline fn withdrawals_are_refitted(viewer: Viewer, before: State, after: Sta
   })
 }
 
+// A change that sets the floor does nothing else to the model. So no upload, refit or withdrawal
+// can move a floor, and a floor can't ask for samples that are held back.
+pub inline fn floors_move_alone(viewer: Viewer, before: State, after: State) -> Bool {
+  after.models.all_changes(before.models, (_, old_row, row) => {
+    model = viewer.open(row else return true)
+    was = earlier_version(viewer, old_row, model)
+    model.floor == was.floor
+      or model == Model { ..was, floor: model.floor, has_new_floor: model.has_new_floor }
+  })
+}
+
+// A model that has a fit is fitting from when its floor changes until its latest has that floor.
+pub inline fn floors_are_fitted(viewer: Viewer, before: State, after: State) -> Bool {
+  after.models.all_changes(before.models, (key, old_row, row) => {
+    model = viewer.open(row else return true)
+    was = earlier_version(viewer, old_row, model)
+    if model.fits.latest == was.fits.latest {
+      return model.has_new_floor
+        == (was.has_new_floor or (model.floor != was.floor and model.fits.latest > 0))
+    }
+
+    fit_at(viewer, after, key, model.fits.latest) is some(latest)
+      and model.has_new_floor == (viewer.open(latest).floor != model.floor)
+  })
+}
+
 // A new fit follows a withdrawal or a new floor, or has more samples than the last, and its table
 // has counted each of them once.
 pub inline fn fits_are_complete(viewer: Viewer, before: State, after: State) -> Bool {

@@ -5,6 +5,8 @@
 // - A fit misses or repeats a sample. `State.rules` keeps the counts right, by counts.stet.
 // - A reliability table miscounts. See the claims in reliability.stet.
 // - Probabilities don't add up, or the remainder goes astray. See the claims in renormalize.stet.
+// - A probability is under its floor, or a floor reorders classes. See renormalize.stet's claims.
+// - A floor is lost, or a ready model's latest fit lacks it. See fit_rules.stet.
 // - A kept fit changes, or a dropped one stays. `State.rules` refuses that, by fit_rules.stet.
 // - A pinned fit is dropped, or stops answering. See fit_rules.stet, and fit_numbers.stet's claims.
 // - A withdrawn batch stays, or reaches a later fit. `State.rules` refuses both.

@@ -188,6 +188,14 @@ pub State is saved_state.Stored {
     kept_pruned = tx.keeps_rule("only kept fits are stored", pruned)
     proved require kept_pruned
 
+    lasting = fit_rules.floors_move_alone(viewer, before, after)
+    kept_lasting = tx.keeps_rule("a floor changes only by itself", lasting)
+    proved require kept_lasting
+
+    floored = fit_rules.floors_are_fitted(viewer, before, after)
+    kept_floored = tx.keeps_rule("a model is fitting until a fit has its floor", floored)
+    proved require kept_floored
+
     tx.guard_rule(
       "a fit counts each sample once",
       fit_rules.fits_are_complete(viewer, before, after),

@@ -372,6 +372,32 @@ test "a pin changes only by itself" {
   })
 }
 
+fn set_floor(edit state: State, floor: Int) {
+  edit_model(edit state, model => model.set_floor(floor) catch _ { panic("the floor is in range") })
+}
+
+test "a floor changes only by itself" {
+  expect broken("ann", in_use(), state => set_floor(edit state, 1_000)) is none
+  expect "a floor changes only by itself" == broken("ann", in_use(), state => {
+    set_floor(edit state, 1_000)
+    if each(true, false) { add_batch(edit state, 5, 1) } else { add_fit(edit state, fit_of(5)) }
+  })
+}
+
+test "a model is fitting until a fit has its floor" {
+  rule = "a model is fitting until a fit has its floor"
+  expect broken("ann", in_use(), state => edit_model(edit state, model => model.floor = 1)) == rule
+
+  var before = in_use()
+  set_floor(edit before, 1_000)
+  expect broken("ann", before, state => add_fit(edit state, Fit { ..fit_of(2), floor: 1_000 }))
+    is none
+  expect rule == broken("ann", before, state => {
+    if each(true, false) { add_fit(edit state, fit_of(5)) }
+    edit_model(edit state, model => model.has_new_floor = false)
+  })
+}
+
 test "a fit counts each sample once" {
   rule = "a fit counts each sample once"
   expect broken("ann", in_use(), state => add_fit(edit state, fit_of(1))) == rule
