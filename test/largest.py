@@ -37,6 +37,21 @@ def check_largest_requests(key, classes):
     check_table_totals(model, len(samples), classes)
 
 
+def check_largest_with_floor(key, classes):
+    model, samples = Model(key, classes), noisy_samples(rng, MAX_SCORES // classes, classes)
+    model.post("/batches", {"samples": samples}, 201)
+    highest = 1_000_000 // classes
+    model.put("/floor", {"floor": highest + 1}, 400)
+    for floor in (highest // 3, highest):
+        model.put("/floor", {"floor": floor})
+        model.await_fit()
+        answer = model.post("/calibrate", {"vectors": [sample["scores"] for sample in samples]})
+        shares = [result["probabilities"] for result in answer["results"]]
+        assert len(shares) == len(samples)
+        assert all(min(vector) >= floor and sum(vector) == 1_000_000 for vector in shares)
+        check_table_totals(model, len(samples), classes)
+
+
 def check_table_totals(model, sample_count, classes):
     rows = [line.split(",") for line in model.get("/reliability.csv").splitlines()[1:]]
     assert sum(int(row[3]) for row in rows) == sample_count * classes
@@ -62,6 +77,11 @@ def check_small_batch_goes_first(big_key, small_key):
     for model in backlog:
         model.await_fit()
     check_table_totals(backlog[0], 5_000_000, 2)
+
+    backlog[0].put("/floor", {"floor": 100_000})
+    backlog[0].await_fit()
+    check_table_totals(backlog[0], 5_000_000, 2)
+    assert ",0,99999," not in backlog[0].get("/reliability.csv")
 
 
 def withdraw_during_first_fit(key):
@@ -105,4 +125,6 @@ with Server() as server:
     check_largest_requests(ann, 2)
     check_largest_requests(ann, 1_000)
     check_small_batch_goes_first(ann, bo)
+    check_largest_with_floor(ann, 2)
+    check_largest_with_floor(ann, 1_000)
     server.stop_cleanly()

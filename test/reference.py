@@ -34,19 +34,20 @@ def fit(samples, class_index):
     return scores, values
 
 
-def calibrate(maps, vector):
+def calibrate(maps, floor, vector):
     raw = [values[max(bisect.bisect(scores, x) - 1, 0)] for (scores, values), x in zip(maps, vector)]
     parts = raw if any(raw) else [1] * len(raw)
-    shares = [part * ONE // sum(parts) for part in parts]
+    left = ONE - floor * len(raw)
+    shares = [floor + part * left // sum(parts) for part in parts]
     for index in sorted(range(len(raw)), key=lambda i: (-raw[i], i))[: ONE - sum(shares)]:
         shares[index] += 1
     return {"probabilities": shares, "raw": raw}
 
 
-def reliability_rows(maps, samples):
+def reliability_rows(maps, floor, samples):
     bins = defaultdict(list)
     for sample in samples:
-        for index, share in enumerate(calibrate(maps, sample["scores"])["probabilities"]):
+        for index, share in enumerate(calibrate(maps, floor, sample["scores"])["probabilities"]):
             bins[index, min(share // 100_000, 9)].append((share, sample["label"] == index))
     for (index, tenth), members in sorted(bins.items()):
         count, hits = len(members), sum(hit for _, hit in members)
@@ -70,9 +71,12 @@ with Server():  # It's killed as soon as the last batch is accepted.
         model.post("/batches", {"samples": batch}, 201)
 
 with Server() as server:
-    model.await_fit()
-    answer = model.post("/calibrate", {"vectors": vectors})
-    assert answer["fitted_samples"] == len(samples)
-    assert answer["results"] == [calibrate(maps, vector) for vector in vectors]
-    assert model.get("/reliability.csv").splitlines()[1:] == list(reliability_rows(maps, samples))
+    for floor in (0, 1_000, ONE // CLASSES):
+        model.put("/floor", {"floor": floor})
+        model.await_fit()
+        answer = model.post("/calibrate", {"vectors": vectors})
+        assert answer["fitted_samples"] == len(samples)
+        assert answer["results"] == [calibrate(maps, floor, vector) for vector in vectors]
+        rows = model.get("/reliability.csv").splitlines()[1:]
+        assert rows == list(reliability_rows(maps, floor, samples))
     server.stop_cleanly()
