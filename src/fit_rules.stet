@@ -1,15 +1,18 @@
 // What `State.rules` asks of a model's fits. Each function is about one change, by the viewer's
 // team. Together they keep the stored fits just those that the model's FitNumbers list, each as it
 // was made.
+part proofs/fit_rules
+
 import server/private_rows { Private }
 import ./access { Viewer }
 import ./counts { earlier_version, model_at }
+import ./fit_numbers { FitNumbers }
 import ./millionths { one }
 import ./model { Fit, Model }
 import ./state { State }
 
 // A model's `fitted_count` is its latest fit's count, and the fit in memory is the one in use. A
-// new fit began after the model's last withdrawal.
+// new fit began after the model's last withdrawal, and leaves it fitting if it has another floor.
 pub inline fn fits_match_models(viewer: Viewer, before: State, after: State) -> Bool {
   models_match = after.models.all_changes(before.models, (key, old_row, row) => {
     model = viewer.open(row else return true)
@@ -21,6 +24,7 @@ pub inline fn fits_match_models(viewer: Viewer, before: State, after: State) -> 
         and fit_at(viewer, after, key, model.fits.latest) is some(latest)
         and viewer.open(latest).sample_count == model.fitted_count
         and viewer.open(latest).withdrawn_count == model.withdrawn_count
+        and model.has_new_floor == (viewer.open(latest).floor != model.floor)
     }
 
     counts_match
@@ -48,6 +52,8 @@ pub inline fn kept_fits_stay(viewer: Viewer, before: State, after: State) -> Boo
 }
 
 fn stays(viewer: Viewer, before: State, after: State, key: (Text, Text), number: Int) -> Bool {
+  claim if changes_no_kept_fit(viewer, before, after) or after.models.row(key) is none { result }
+
   model = model_at(viewer, after, key) else return true
   was = earlier_version(viewer, before.models.get(key), model)
   not model.fits.keeps(number)
@@ -66,14 +72,22 @@ pub inline fn only_kept_fits_are_stored(viewer: Viewer, before: State, after: St
   added_are_kept and after.models.all_changes(before.models, ((team, id), old_row, row) => {
     model = viewer.open(row else return true)
     was = earlier_version(viewer, old_row, model)
-    pins_are_pruned = was.fits.pins.all(number => {
-      model.fits.keeps(number) or not after.spare_fits.has((team, id, number))
-    })
-
-    pins_are_pruned and every number in was.fits.oldest_new()..=was.fits.latest {
-      model.fits.keeps(number) or not after.spare_fits.has((team, id, number))
-    }
+    has_no_dropped_fit(after, team, id, was.fits, model.fits)
   })
+}
+
+fn has_no_dropped_fit(state: State, team: Str, id: Str, was: FitNumbers, now: FitNumbers) -> Bool {
+  claim result == every number: Int {
+    if was.keeps(number) and not now.keeps(number) {
+      state.spare_fits.row((team, id, number)) is none
+    }
+  }
+
+  for number in was.kept() {
+    if not now.keeps(number) and state.spare_fits.has((team, id, number)) { return false }
+  }
+
+  true
 }
 
 // A change that pins or unpins does nothing else to the model, so no upload, refit or withdrawal
@@ -112,18 +126,13 @@ pub inline fn floors_move_alone(viewer: Viewer, before: State, after: State) -> 
   })
 }
 
-// A model that has a fit is fitting from when its floor changes until its latest has that floor.
+// A model that has a fit is fitting from when its floor changes until it gets another.
 pub inline fn floors_are_fitted(viewer: Viewer, before: State, after: State) -> Bool {
-  after.models.all_changes(before.models, (key, old_row, row) => {
+  after.models.all_changes(before.models, (_, old_row, row) => {
     model = viewer.open(row else return true)
     was = earlier_version(viewer, old_row, model)
-    if model.fits.latest == was.fits.latest {
-      return model.has_new_floor
-        == (was.has_new_floor or (model.floor != was.floor and model.fits.latest > 0))
-    }
-
-    fit_at(viewer, after, key, model.fits.latest) is some(latest)
-      and model.has_new_floor == (viewer.open(latest).floor != model.floor)
+    needs_fit = was.has_new_floor or (model.floor != was.floor and model.fits.latest > 0)
+    model.fits.latest != was.fits.latest or model.has_new_floor == needs_fit
   })
 }
 

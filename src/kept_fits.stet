@@ -3,12 +3,18 @@
 import server/private_rows { Private }
 import ./access { Viewer }
 import ./fit_numbers { FitNumbers }
-import ./model { Fit, Model }
+import ./fit_rules
+import ./model { Fit }
 import ./state { State }
 
-// Saves a fit that has just finished, as the model's latest. The caller saves `model` in the same
-// change.
-pub fn add(edit state: State, viewer: Viewer, id: Str, edit model: Model, take fit: Fit) {
+// Saves a fit that has just finished, as the model's latest.
+pub fn add(edit state: State, viewer: Viewer, id: Str, take fit: Fit) {
+  claim if succeeds { fit_rules.adds_fit(viewer, old state, state, id, old fit) }
+  claim fit_rules.changes_no_kept_fit(viewer, old state, state)
+  claim fit_rules.saves_only_kept_fits(viewer, old state, state)
+  claim fit_rules.removes_dropped_fits(viewer, old state, state)
+
+  var model = viewer.model(state, id)
   was = model.fits
   check_in_use(state, viewer, id, was)
   model.fits.add()
@@ -23,6 +29,7 @@ pub fn add(edit state: State, viewer: Viewer, id: Str, edit model: Model, take f
   }
 
   remove_dropped(edit state, viewer, id, was, model.fits)
+  state.models.put(viewer.key(id), viewer.own(model))
 }
 
 // Moves and drops the model's fits, after one has been pinned or unpinned.

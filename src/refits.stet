@@ -92,13 +92,12 @@ fn save(edit state: State, edit tx: Tx, operator: Operator, refit: Refit, made: 
 
   tx.act_for(operator, refit.team)
   viewer = access.writer_for(tx)
-  var model = viewer.model(state, refit.model)
+  withdrawn_count = viewer.model(state, refit.model).withdrawn_count
 
   // A batch may have been withdrawn after the fit's last read.
-  if made is some(fit) and fit.withdrawn_count == model.withdrawn_count {
-    kept_fits.add(edit state, viewer, refit.model, edit model, fit)
+  if made is some(fit) and fit.withdrawn_count == withdrawn_count {
+    kept_fits.add(edit state, viewer, refit.model, fit)
   }
 
-  if model.is_fitting() { add_job(edit tx, refit.model) }
-  state.models.put(viewer.key(refit.model), viewer.own(model))
+  if viewer.model(state, refit.model).is_fitting() { add_job(edit tx, refit.model) }
 }

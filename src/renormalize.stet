@@ -37,6 +37,14 @@ pub fn renormalize(raw: [Millionths], floor: Millionths) -> List<Millionths> {
     if raw[class] == 0 and raw.sum() > 0 { result[class] == floor }
   }
 
+  prove every a in 0..raw.size {
+    every b in 0..raw.size {
+      if raw[a] > raw[b] { rounded_down(raw, floor, a) >= rounded_down(raw, floor, b) }
+    }
+  } by {
+    shares_keep_order(raw[b], raw[a], one - floor * raw.size, raw.sum())
+  }
+
   var shares = shares_rounded_down(raw, floor)
   remainder = one - shares.sum()
   order = largest_first(raw)
@@ -49,6 +57,11 @@ pub fn renormalize(raw: [Millionths], floor: Millionths) -> List<Millionths> {
   }
 
   shares
+}
+
+proof fn shares_keep_order(smaller: Int, larger: Int, left: Int, total: Int) {
+  require 0 <= smaller <= larger, left >= 0, total > 0
+  claim smaller * left / total <= larger * left / total
 }
 
 fn shares_rounded_down(raw: [Millionths], floor: Millionths) -> List<Millionths> {

@@ -171,6 +171,14 @@ pub State is saved_state.Stored {
     kept_steady = tx.keeps_rule("a pin changes only by itself", steady)
     proved require kept_steady
 
+    lasting = fit_rules.floors_move_alone(viewer, before, after)
+    kept_lasting = tx.keeps_rule("a floor changes only by itself", lasting)
+    proved require kept_lasting
+
+    floored = fit_rules.floors_are_fitted(viewer, before, after)
+    kept_floored = tx.keeps_rule("a new floor starts a fit", floored)
+    proved require kept_floored
+
     withdrawn = counts.withdrawals_are_whole(viewer, before, after)
     kept_withdrawn =
       tx.keeps_rule("a sample lasts until its batch is withdrawn or its model deleted", withdrawn)
@@ -187,14 +195,6 @@ pub State is saved_state.Stored {
     pruned = fit_rules.only_kept_fits_are_stored(viewer, before, after)
     kept_pruned = tx.keeps_rule("only kept fits are stored", pruned)
     proved require kept_pruned
-
-    lasting = fit_rules.floors_move_alone(viewer, before, after)
-    kept_lasting = tx.keeps_rule("a floor changes only by itself", lasting)
-    proved require kept_lasting
-
-    floored = fit_rules.floors_are_fitted(viewer, before, after)
-    kept_floored = tx.keeps_rule("a model is fitting until a fit has its floor", floored)
-    proved require kept_floored
 
     tx.guard_rule(
       "a fit counts each sample once",

@@ -67,9 +67,7 @@ fn fit_of(sample_count: Size) -> Fit {
 }
 
 fn add_fit(edit state: State, fit: Fit) {
-  var model = anns_model(state)
-  kept_fits.add(edit state, ann(), "0", edit model, fit)
-  state.models.put(anns, Private("ann", model))
+  kept_fits.add(edit state, ann(), "0", fit) catch _ { panic("Ann has a model") }
 }
 
 fn put_spare(edit state: State, number: Int, fit: Fit, owner: Str = "ann") {
@@ -384,16 +382,18 @@ test "a floor changes only by itself" {
   })
 }
 
-test "a model is fitting until a fit has its floor" {
-  rule = "a model is fitting until a fit has its floor"
+test "a new floor starts a fit, and the model is fitting until one has it" {
+  rule = "a new floor starts a fit"
   expect broken("ann", in_use(), state => edit_model(edit state, model => model.floor = 1)) == rule
 
   var before = in_use()
   set_floor(edit before, 1_000)
   expect broken("ann", before, state => add_fit(edit state, Fit { ..fit_of(2), floor: 1_000 }))
     is none
-  expect rule == broken("ann", before, state => {
-    if each(true, false) { add_fit(edit state, fit_of(5)) }
+  expect rule
+    == broken("ann", before, state => edit_model(edit state, model => model.has_new_floor = false))
+  expect "a model agrees with its fit" == broken("ann", before, state => {
+    add_fit(edit state, fit_of(5))
     edit_model(edit state, model => model.has_new_floor = false)
   })
 }
