@@ -41,8 +41,6 @@ pub fn renormalize(raw: [Millionths], floor: Millionths) -> List<Millionths> {
     every b in 0..raw.size {
       if raw[a] > raw[b] { rounded_down(raw, floor, a) >= rounded_down(raw, floor, b) }
     }
-  } by {
-    shares_keep_order(raw[b], raw[a], one - floor * raw.size, raw.sum())
   }
 
   var shares = shares_rounded_down(raw, floor)
@@ -57,11 +55,6 @@ pub fn renormalize(raw: [Millionths], floor: Millionths) -> List<Millionths> {
   }
 
   shares
-}
-
-proof fn shares_keep_order(smaller: Int, larger: Int, left: Int, total: Int) {
-  require 0 <= smaller <= larger, left >= 0, total > 0
-  claim smaller * left / total <= larger * left / total
 }
 
 fn shares_rounded_down(raw: [Millionths], floor: Millionths) -> List<Millionths> {
