@@ -38,6 +38,13 @@ with Server() as server:
     full.await_fit(600)
     assert full.get()["latest_fit"] == 2
 
+    # The highest floor leaves nothing to share, so each class has one row. The last batch is still
+    # held back.
+    full.put("/floor", {"floor": 1_000})
+    full.await_fit(600)
+    rows = [line.split(",") for line in full.get("/reliability.csv").splitlines()[1:]]
+    assert [(row[3], row[5]) for row in rows] == [("99750", "1000")] * 1_000
+
     call("DELETE", full.path, token=key, status=204)
     other.post("/batches", small_batch, 201)
     other.await_fit()
