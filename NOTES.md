@@ -19,6 +19,7 @@
 13. A fit made after a withdrawal is exactly what we'd have got had that batch never been uploaded.
 14. A vector that's calibrated with a floor has no probability below it.
 15. A floor never puts a class with a smaller raw entry ahead of one with a larger.
+16. A request with an option that its route doesn't take is refused, and changes nothing.
 
 ## Other rules that a user would notice
 ### Probabilities
@@ -57,6 +58,11 @@
 - Retrying a withdrawn batch's upload with its `Idempotency-Key` gives the first receipt, and doesn't bring the batch back.
 - A batch of under 100 samples counts as 100 toward the team's quota. A write that would pass a quota gets 409.
 - Withdrawing a batch or deleting a model frees its quota at once. A deleted model's samples are removed in the background. An upload that comes meanwhile removes as many scores as it adds, so it takes longer.
+
+### Options
+- An option is checked after sign-in and before the model is looked up, so a bad one gets 400 even if there's no such model.
+- The account's routes refuse an unknown field too, whether it's sent as JSON or in a form.
+- Where a route takes no body, a JSON object's first field gets `unknown_name`, and anything else gets `bad_request`. `{}` may have spaces in and around it.
 
 ### Teams
 - A team is one account. Its people share the login, and its pipelines have API keys.

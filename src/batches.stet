@@ -15,7 +15,7 @@ import ./vectors { Number }
 import ./whole_number
 
 pub fn add_routes(edit router: http.Router<Text>) {
-  router.write("POST /models/:id/batches", upload)
+  router.with(vectors.large_body, group => group.write("POST /models/:id/batches", upload))
   router.read("GET /models/:id/batches", list)
   router.write("DELETE /models/:id/batches/:batch", withdraw)
 }

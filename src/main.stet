@@ -12,6 +12,7 @@
 // - A withdrawn batch stays, or reaches a later fit. `State.rules` refuses both.
 // - A refit is lost. refits.stet saves it as a job, in the change that asks for it.
 // - A huge refit holds up another team's. workers.stet does fits in pieces, which take turns.
+// - A misplaced option is ignored. Every request goes through options.stet, which refuses it.
 // - A team reads another's data. Rows are Private, and the claim below limits who can open them.
 // - A team changes another's data. `State.rules` refuses that, whichever route tries.
 // - A deleted model's samples stay. `State.rules` keeps it listed until cleanup.stet is done.
@@ -36,6 +37,7 @@ import ./cleanup
 import ./fits
 import ./keys
 import ./models
+import ./options
 import ./refits
 import ./results
 import ./state { database }
@@ -57,7 +59,7 @@ fn add_routes(edit router: http.Router<Text>) {
   router.with(http.Options { caller_kinds: ["_", "key"] }, group => {
     models.add_routes(edit group)
     fits.add_routes(edit group)
-    group.with(http.Options { max_body: 12 << 20, cpu: 2s }, bulk => {
+    group.with(http.Options { cpu: 2s }, bulk => {
       batches.add_routes(edit bulk)
       results.add_routes(edit bulk)
     })
@@ -80,7 +82,7 @@ fn main() {
   port = settings.port("PORT") else 8080
 
   http_config = http.Config {
-    max_body: 65_536,
+    max_body: options.usual_max_body,
     calls_per_tenant: 64,
     logged_params: ["id"],  // The log shows each write's :id, so it mustn't be a secret.
   }
@@ -99,6 +101,7 @@ fn main() {
         http.coded_errors,
         add_routes,
         store: database.upkeep(),
+        order: options.Strict {},
       )
     })
   }

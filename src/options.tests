@@ -1,6 +1,6 @@
 import json
 import multipart
-import server/scenarios { Reply, TestClient, served_routes }
+import server/scenarios { Reply, TestClient, anonymous, served_routes }
 import ./scenes {
   answer_of, await_fit, batch_a, batch_b, calibrate, create_model, fit_batch, pin_fit, refusal_of,
   sign_up, upload, with_server,
@@ -60,6 +60,33 @@ test "a misplaced option deletes nothing" with scenarios {
     expect refuses_name(ann.delete("/me?model=x"), "model")
     expect ann.get(model).body == pinned
     expect ann.post("{model}/refit", `{}`).status() == 202
+  })
+}
+
+test "a name is read as the route reads it" with scenarios {
+  with_server(() => {
+    ann = sign_up("ann")
+    model = create_model(ann, 2)
+    for batch in [batch_a, batch_b] { _ = fit_batch(ann, model, batch) }
+    for method in ["GET", "HEAD"] {
+      expect ann.call(method, "{model}/reliability.csv?&%66it=1&", "").header("x-fit") == "1"
+      for query in ["fits", "=1", "%ff=1", "%zz=1", "fit+=1", "?fit=1"] {
+        expect ann.call(method, "{model}/reliability.csv?{query}", "").status() == 400
+      }
+    }
+
+    expect ann.post("{model}/refit", " \{ }\n").status() == 202
+  })
+}
+
+test "a refused option tells a stranger nothing" with scenarios {
+  with_server(() => {
+    (model, bo) = (create_model(sign_up("ann"), 2), sign_up("bo"))
+    (query, body) = each(("?batch=5", ""), ("", `{"batch":5}`), ("", "batch=5"), ("?", `{}`))
+    (theirs, missing) =
+      (bo.call("DELETE", "{model}{query}", body), bo.call("DELETE", "/models/0{query}", body))
+    expect theirs.status() == missing.status() and theirs.body == missing.body
+    expect anonymous().call("DELETE", "{model}{query}", body).status() == 401
   })
 }
 

@@ -10,7 +10,7 @@ import ./vectors { Number }
 import ./whole_number
 
 pub fn add_routes(edit router: http.Router<Text>) {
-  router.read("POST /models/:id/calibrate", calibrate)
+  router.with(vectors.large_body, group => group.read("POST /models/:id/calibrate", calibrate))
   router.read("GET /models/:id/reliability.csv", download_reliability)
 }
 

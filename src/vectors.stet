@@ -1,10 +1,14 @@
 // Score vectors as clients send them.
 import error
+import server/http
 import ./score { Score }
 
 pub type Number = F64 where it.is_finite()
 
 const max_scores_per_request = 250_000
+
+// For the routes that take vectors.
+pub const large_body = http.Options { max_body: 12 << 20 }
 
 // Refuses a request that has too many vectors for a model of this many classes.
 pub fn check_count(vector_count: Int, class_count: Int) {
