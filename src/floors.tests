@@ -1,8 +1,8 @@
 import tasks
 import server/scenarios { TestClient }
 import ./scenes {
-  answer_of, await_fit, batch_a, batch_c, calibrate, pin_fit, upload, create_model, fit_batch,
-  kept_fits, pipeline_of, refusal_of, set_floor, sign_up, with_server, withdraw_batch,
+  answer_of, await_fit, batch_a, batch_b, batch_c, calibrate, pin_fit, upload, create_model,
+  fit_batch, kept_fits, pipeline_of, refusal_of, set_floor, sign_up, with_server, withdraw_batch,
 }
 
 // Vectors for a model of two classes.
@@ -149,6 +149,32 @@ test "a pinned or named fit keeps the floor that it was made with" with scenario
     fit_floor(ann, model, 0)
     expect answer_of(calibrate(ann, model, "2")) == (2, 6, "[700000,300000]")
     expect ann.get("{model}/reliability.csv?fit=1").body == first_table
+  })
+}
+
+test "every reply shows the floor of the fit that it's about" with scenarios {
+  with_server(() => {
+    ann = sign_up("ann")
+    model = create_model(ann, 2)
+    expect ann.get(model).json_at("fit_floor") == "null"
+    for batch in [batch_a, batch_b] { _ = fit_batch(ann, model, batch) }
+    expect pin_fit(ann, model, 1).status() == 200
+    fit_floor(ann, model, 1_000)
+    expect ann.get(model).int_at("floor") == 1_000 and ann.get(model).int_at("fit_floor") == 0
+
+    pinned = calibrate_one(ann, model, lopsided)
+    expect pinned.json_at("results.0.probabilities") == "[1000000,0]"
+      and pinned.int_at("floor") == 0
+    named = ann.post("{model}/calibrate", `{"vectors":[[0.9,0.1]],"fit":3}`)
+    expect named.json_at("results.0.probabilities") == "[400200,599800]"
+    expect named.int_at("floor") == 1_000
+
+    expect ann.get("{model}/fits").json_at("fits")
+      == `[{"fit":1,"samples":4,"floor":0},`
+        + `{"fit":2,"samples":6,"floor":0},{"fit":3,"samples":6,"floor":1000}]`
+    expect ann.get("{model}/reliability.csv").header("x-floor") == "0"
+    expect ann.get("{model}/reliability.csv?fit=3").header("x-floor") == "1000"
+    expect ann.delete("{model}/pin").int_at("fit_floor") == 1_000
   })
 }
 
