@@ -68,18 +68,28 @@ fn PlainModel.kept(self) -> List<Int> {
   all.filter(fit => all.last_items(10).has(fit) or recent_pins.first_items(10).has(fit))
 }
 
+fn PlainModel.floor_in_use(self) -> Int { @fits[(@pinned else @fits.size) - 1].floor }
+
 fn expect_same(client: TestClient, plain: PlainModel) {
   expect client.get(plain.path).int_at("samples") == plain.samples().size
   expect client.get(plain.path).int_at("floor") == plain.floor
   expect batches_of(client, plain.path) == plain.remaining().map(it => (it.number, it.samples.size))
   if plain.fits.is_empty() {
     expect client.get(plain.path).text_at("status") == "unfitted"
+    expect client.get(plain.path).json_at("fit_floor") == "null"
     expect client.get("{plain.path}/reliability.csv").status() == 409
     return
   }
 
   await_fit(client, plain.path)
   expect kept_fits(client, plain.path) == plain.kept()
+  listed = client.get("{plain.path}/fits")
+  for at, fit in plain.kept() {
+    expect listed.int_at("fits.{at}.floor") == plain.fits[fit - 1].floor
+  }
+
+  expect client.get(plain.path).int_at("fit_floor") == plain.floor_in_use()
+  expect client.get("/models").int_at("models.0.fit_floor") == plain.floor_in_use()
   expect_answers(client, plain, none)
   for fit in plain.kept() { expect_answers(client, plain, fit) }
 }
@@ -95,12 +105,14 @@ fn expect_answers(client: TestClient, plain: PlainModel, named: Int?) {
   vectors: List<List<Int>> = List.filled_by(4, low => [low, (low + 1) % 4, 3 - low])
   answer = client.post("{plain.path}/calibrate", json.encode(Query { vectors, fit: named }))
   expect answer.int_at("fit") == fit and answer.int_at("fitted_samples") == samples.size
+  expect answer.int_at("floor") == floor
   expect answer.json_at("results")
     == json.encode(vectors.map(it => calibrated.calibrate(maps, floor, it)))
 
   var sheet = reliability.tally(maps, floor, columns).to_sheet()
   query = if named is none { "" } else { "?fit={fit}" }
-  expect client.get("{plain.path}/reliability.csv{query}").body == sheet.take_text()
+  download = client.get("{plain.path}/reliability.csv{query}")
+  expect download.body == sheet.take_text() and download.header("x-floor") == "{floor}"
 }
 
 data Query is json.Json { vectors: List<List<Int>>, fit: Int? }
@@ -152,11 +164,12 @@ fn withdraw(client: TestClient, edit plain: PlainModel, pick: u8) {
 fn pin(client: TestClient, edit plain: PlainModel, pick: u8) {
   settle(client, plain)
   fit = Int(pick) % (plain.fits.size + 2)
-  status = pin_fit(client, plain.path, fit).status()
-  expect status == if plain.kept().has(fit) { 200 } else { 404 }
-  if status != 200 { return }
+  reply = pin_fit(client, plain.path, fit)
+  expect reply.status() == if plain.kept().has(fit) { 200 } else { 404 }
+  if reply.status() != 200 { return }
   plain.pins.push(fit)
   plain.pinned = fit
+  expect reply.int_at("fit_floor") == plain.floor_in_use()
 }
 
 // A new floor changes no raw value, so its fit has the samples of the last.
