@@ -1,7 +1,7 @@
 # Notes
 
 ## Open questions about the spec
-- Should a new floor reach a pinned fit? The floor's ticket says that a `ready` model calibrates with the new floor, but rule 11 says that a kept fit's answers never change. We keep rule 11. So a pinned or named fit answers with the floor that it was made with, even if that's 0 and the model shows another. To get the new floor, unpin, or pin the fit that it made.
+None.
 
 ## Rules that must always hold
 1. A higher score never gets a lower value from a class's map, and tied scores get the same value.
@@ -20,6 +20,7 @@
 14. A vector that's calibrated with a floor has no probability below it.
 15. A floor never puts a class with a smaller raw entry ahead of one with a larger.
 16. A request with an option that its route doesn't take is refused, and changes nothing.
+17. The floor that a calibration's reply gives is the one that its probabilities were worked out with.
 
 ## Other rules that a user would notice
 ### Probabilities
@@ -46,7 +47,8 @@
 - A floor is a whole number of millionths, from 0 to 1,000,000 divided by the number of classes, rounded down. Anything else gets 400. `1000.0` is 1000.
 - Every class first gets the floor, even one that was never the label. The rest is shared in proportion to the raw entries, which a floor doesn't change. The reliability table uses the same probabilities.
 - Each fit has the floor that its model had when the fit began. So a new floor on a fitted model starts a fit, which takes the next number and counts among the ten newest. Until it's done, the model is `fitting`, and the fit in use answers with its own floor.
-- That fit leaves out the samples that are still held back by `"refit": false`. A model that has only those stays `unfitted`.
+- A pinned or named fit answers with the floor that it was made with, even if that's 0 and the model's `floor` is another. To get the new floor, unpin, or pin the fit that it made.
+- A new floor's fit leaves out the samples that are still held back by `"refit": false`. A model that has only those stays `unfitted`.
 - Setting the floor that the model already has changes nothing. Changing it and changing it back may still make a fit.
 - A fit that's running when the floor changes is finished with the floor that it began with, and another follows.
 

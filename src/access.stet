@@ -57,6 +57,11 @@ pub fn Viewer.fit_in_memory(self, state: State, key: (Text, Text)) -> Int? {
   state.fits.read(key, stored => @open(stored).number)
 }
 
+// The floor of the model's fit in use, or none before its first.
+pub fn Viewer.floor_in_use(self, state: State, id: Str) -> Int? {
+  state.fits.read(@key(id), stored => Int(@open(stored).floor))
+}
+
 // Passes the fit that's `named`, or else the one in use, to `use`. That one isn't copied.
 pub fn Viewer.read_fit<R: Owned>(
   self,

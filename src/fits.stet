@@ -14,7 +14,7 @@ pub fn add_routes(edit router: http.Router<Text>) {
   router.write("DELETE /models/:id/pin", unpin)
 }
 
-data FitView is Json { fit: Int, samples: Int }
+data FitView is Json { fit: Int, samples: Int, floor: Int }
 data FitList is Json { fits: List<FitView> }
 
 fn list(caller: SignedIn<Text>, request: Request, id: Str) -> FitList {
@@ -25,6 +25,7 @@ fn list(caller: SignedIn<Text>, request: Request, id: Str) -> FitList {
         viewer.read_fit(state, id, number, fit => FitView {
           fit: number,
           samples: fit.sample_count,
+          floor: fit.floor,
         })
       }),
     }
@@ -42,7 +43,7 @@ fn pin(caller: SignedIn<Text>, request: Request, id: Str, wanted: Pin) -> Respon
     if not model.fits.pin(number) { fail access.no_fit() }
     kept_fits.follow_pin(edit state, viewer, id, was, model.fits)
     state.models.put(viewer.key(id), viewer.own(model))
-    http.json_of(200, models.view(id, model))
+    http.json_of(200, models.view(state, viewer, id))
   })
 }
 
@@ -54,6 +55,6 @@ fn unpin(caller: SignedIn<Text>, request: Request, id: Str) -> Response {
     model.fits.unpin()
     kept_fits.follow_pin(edit state, viewer, id, was, model.fits)
     state.models.put(viewer.key(id), viewer.own(model))
-    http.json_of(200, models.view(id, model))
+    http.json_of(200, models.view(state, viewer, id))
   })
 }

@@ -17,7 +17,8 @@ test "finished fits are numbered, and a refit with nothing new makes none" with 
     _ = fit_batch(ann, model, batch_b)
     expect ann.post("{model}/refit", "").status() == 202
     scenarios.wait(1m)
-    expect ann.get("{model}/fits").body == `{"fits":[{"fit":1,"samples":4},{"fit":2,"samples":6}]}`
+    expect ann.get("{model}/fits").body
+      == `{"fits":[{"fit":1,"samples":4,"floor":0},{"fit":2,"samples":6,"floor":0}]}`
     expect ann.get(model).int_at("fit") == 2 and ann.get(model).int_at("latest_fit") == 2
   })
 }
@@ -197,7 +198,7 @@ test "a pipeline rolls back a mislabeled batch, and its answers hold meanwhile" 
     expect withdraw_batch(ann, model, b).status() == 204
     await_fit(ann, model)
     expect batches_of(ann, model) == [(a.int_at("batch"), 4), (c.int_at("batch"), 2)]
-    expect ann.get("{model}/fits").json_at("fits.3") == `{"fit":4,"samples":6}`
+    expect ann.get("{model}/fits").json_at("fits.3") == `{"fit":4,"samples":6,"floor":0}`
     expect answer_of(calibrate(ann, model)) == (1, 4, "[500000,500000]")
     expect ann.delete("{model}/pin").status() == 200
     expect answer_of(calibrate(ann, model)) == (4, 6, "[750000,250000]")

@@ -6,6 +6,7 @@
 // - A reliability table miscounts. See the claims in reliability.stet.
 // - Probabilities don't add up, or the remainder goes astray. See the claims in renormalize.stet.
 // - A probability is under its floor, or a floor reorders classes. See renormalize.stet's claims.
+// - A reply shows a floor that its probabilities don't have. See the claims in results.stet.
 // - A floor is lost, or a ready model's latest fit lacks it. See fit_rules.stet.
 // - A kept fit changes, or a dropped one stays. `State.rules` refuses that, by fit_rules.stet.
 // - A pinned fit is dropped, or stops answering. See fit_rules.stet, and fit_numbers.stet's claims.

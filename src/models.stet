@@ -3,10 +3,10 @@ import error
 import json { Json }
 import server/http { Accepted, Created, Reply, Request, Response, SignedIn }
 import server/verbs { Verbs }
-import ./access
+import ./access { Viewer }
 import ./model { ClassCount, Model, ModelName, Status }
 import ./refits
-import ./state { database }
+import ./state { State, database }
 
 pub fn add_routes(edit router: http.Router<Text>) {
   router.write("POST /models", create)
@@ -29,11 +29,13 @@ pub data ModelView {
   latest_fit: Int?,
   pinned: Bool,
   floor: Int,
+  fit_floor: Int?,
 }
 
 pub ModelView is Json { writes_null = true }
 
-pub fn view(id: Str, model: Model) -> ModelView {
+pub fn view(state: State, viewer: Viewer, id: Str) -> ModelView {
+  model = viewer.model(state, id)
   ModelView {
     id,
     name: model.name,
@@ -45,6 +47,7 @@ pub fn view(id: Str, model: Model) -> ModelView {
     latest_fit: if model.fits.latest == 0 { none } else { model.fits.latest },
     pinned: model.fits.is_pinned,
     floor: model.floor,
+    fit_floor: viewer.floor_in_use(state, id),
   }
 }
 
@@ -57,7 +60,7 @@ fn create(caller: SignedIn<Text>, request: Request, new: NewModel) -> Response {
     if state.deleted_models.has(viewer.key(id)) { panic("a new id has never been used") }
     model = Model { name: new.name, class_count: new.classes }
     state.models.insert(viewer.key(id), viewer.own(model))
-    Created(view(id, model)).respond()
+    Created(view(state, viewer, id)).respond()
   })
 }
 
@@ -66,13 +69,13 @@ data ModelList is Json { models: List<ModelView> }
 fn list(caller: SignedIn<Text>, request: Request) -> ModelList {
   database.read(request, state => {
     viewer = access.viewer_for(caller)
-    rows = state.models.all().under(viewer.team())
-    ModelList { models: rows.map(row => view(row.key().1, viewer.open(row.value()))) }
+    keys = state.models.all().under(viewer.team()).keys()
+    ModelList { models: keys.map(key => view(state, viewer, key.1)) }
   })
 }
 
 fn show(caller: SignedIn<Text>, request: Request, id: Str) -> ModelView {
-  database.read(request, state => view(id, access.viewer_for(caller).model(state, id)))
+  database.read(request, state => view(state, access.viewer_for(caller), id))
 }
 
 fn delete(caller: SignedIn<Text>, request: Request, id: Str) -> Response {
@@ -94,7 +97,7 @@ fn refit(caller: SignedIn<Text>, request: Request, id: Str) -> Response {
 
     refits.request(edit tx, id, edit model)
     state.models.put(viewer.key(id), viewer.own(model))
-    Accepted(view(id, model)).respond()
+    Accepted(view(state, viewer, id)).respond()
   })
 }
 
@@ -106,6 +109,6 @@ fn set_floor(caller: SignedIn<Text>, request: Request, id: Str, new: NewFloor) -
     var model = viewer.model(state, id)
     refits.request_floor(edit tx, id, edit model, new.floor)
     state.models.put(viewer.key(id), viewer.own(model))
-    http.json_of(200, view(id, model))
+    http.json_of(200, view(state, viewer, id))
   })
 }

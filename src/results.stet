@@ -5,6 +5,9 @@ import server/sheets
 import server/verbs { Verbs }
 import ./access
 import ./calibrated { Calibrated }
+import ./millionths { Millionths }
+import ./model { Fit }
+import ./renormalize { renormalize }
 import ./state { database }
 import ./vectors { Number }
 import ./whole_number
@@ -16,20 +19,37 @@ pub fn add_routes(edit router: http.Router<Text>) {
 
 data Query is Json { vectors: List<List<Number>>, fit: json.RawJson? }
 
-data Answer is Json { fit: Int, fitted_samples: Int, results: List<Calibrated> }
+data Answer is Json { fit: Int, fitted_samples: Int, floor: Millionths, results: List<Calibrated> }
 
 fn calibrate(caller: SignedIn<Text>, request: Request, id: Str, query: Query) -> Answer {
   named = query.fit.map(sent => whole_number.read("fit", sent.text()))
-  database.read(request, state => access.viewer_for(caller).read_fit(state, id, named, fit => {
-    vectors.check_count(query.vectors.size, fit.maps.size)
-    var results = List<Calibrated>()
-    for at, numbers in query.vectors {
-      scores = vectors.read(numbers, at, fit.maps.size)
-      results.push(calibrated.calibrate(fit.maps, fit.floor, scores))
-    }
+  database.read(request, state => {
+    access.viewer_for(caller).read_fit(state, id, named, fit => answer_from(fit, query.vectors))
+  })
+}
 
-    Answer { fit: fit.number, fitted_samples: fit.sample_count, results }
-  }))
+fn answer_from(fit: Fit, sent: [List<Number>]) -> Answer {
+  claim if succeeds { result.fit == fit.number and result.floor == fit.floor }
+  claim if succeeds {
+    result.results.size == sent.size and every vector in result.results {
+      vector.probabilities == renormalize(vector.raw, result.floor)
+    }
+  }
+
+  claim if succeeds {
+    every vector in result.results {
+      every probability in vector.probabilities { probability >= result.floor }
+    }
+  }
+
+  vectors.check_count(sent.size, fit.maps.size)
+  var results = List<Calibrated>()
+  for at, numbers in sent {
+    scores = vectors.read(numbers, at, fit.maps.size)
+    results.push(calibrated.calibrate(fit.maps, fit.floor, scores))
+  }
+
+  Answer { fit: fit.number, fitted_samples: fit.sample_count, floor: fit.floor, results }
 }
 
 // An empty `?fit=` is refused, so that a client's unset variable can't get it another fit.
@@ -43,12 +63,18 @@ fn download_reliability(
   which: WhichFit,
 ) -> Response {
   named = which.fit.map(sent => whole_number.read("fit", sent))
-  (bins, number, sample_count) = database.read(request, state => {
+  (bins, number, sample_count, floor) = database.read(request, state => {
     viewer = access.viewer_for(caller)
-    viewer.read_fit(state, id, named, fit => (fit.reliability, fit.number, fit.sample_count))
+    viewer.read_fit(
+      state,
+      id,
+      named,
+      fit => (fit.reliability, fit.number, fit.sample_count, fit.floor),
+    )
   })
 
   sheets.download("reliability.csv", bins.to_sheet())
     .header("x-fit", "{number}")
     .header("x-fitted-samples", "{sample_count}")
+    .header("x-floor", "{floor}")
 }

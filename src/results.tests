@@ -14,7 +14,7 @@ const pets: List<(List<F64>, Int)> = [
 
 const query = `{"vectors":[[0.65,0.3,0.05],[0.1,0.1,0.1],[9,9,9]]}`
 
-const answer = `{"fit":1,"fitted_samples":5,"results":[`
+const answer = `{"fit":1,"fitted_samples":5,"floor":0,"results":[`
   + `{"probabilities":[571429,428571,0],"raw":[666667,500000,0]},`
   + `{"probabilities":[333334,333333,333333],"raw":[0,0,0]},`
   + `{"probabilities":[250000,375000,375000],"raw":[666667,1000000,1000000]}]}`

@@ -75,7 +75,7 @@ with Server() as server:
         model.put("/floor", {"floor": floor})
         model.await_fit()
         answer = model.post("/calibrate", {"vectors": vectors})
-        assert answer["fitted_samples"] == len(samples)
+        assert answer["fitted_samples"] == len(samples) and answer["floor"] == floor
         assert answer["results"] == [calibrate(maps, floor, vector) for vector in vectors]
         rows = model.get("/reliability.csv").splitlines()[1:]
         assert rows == list(reliability_rows(maps, floor, samples))

@@ -28,7 +28,7 @@ with Server():
         (None, None, False, "unfitted"),
     ]
     fitted, unfitted = (Model(token, 2, it["id"]) for it in shown)
-    assert fitted.get("/fits")["fits"] == [{"fit": 1, "samples": 6}]
+    assert fitted.get("/fits")["fits"] == [{"fit": 1, "samples": 6, "floor": 0}]
     assert answer(fitted) == (1, [400_000, 600_000])
 
     batches = fitted.get("/batches")["batches"]
