@@ -23,17 +23,22 @@ class Server:
         assert self.process.wait(20) == 0
 
 
-def call(method, path, body=None, token=None, status=200):
-    """Sends a dict as JSON, or bytes as they are. Returns the reply's JSON, or else its text."""
+def send(method, path, body=None, token=None):
+    """Sends a dict as JSON, or bytes as they are."""
     headers = {"content-type": "application/json"}
     if token:
         headers["authorization"] = f"Bearer {token}"
     data = json.dumps(body).encode() if isinstance(body, dict) else body
     request = urllib.request.Request(os.environ["URL"] + path, data, headers, method=method)
     try:
-        reply = urllib.request.build_opener(urllib.request.ProxyHandler({})).open(request)
+        return urllib.request.build_opener(urllib.request.ProxyHandler({})).open(request)
     except urllib.error.HTTPError as refusal:
-        reply = refusal
+        return refusal
+
+
+def call(method, path, body=None, token=None, status=200):
+    """Returns the reply's JSON, or else its text."""
+    reply = send(method, path, body, token)
     text = reply.read().decode()
     assert reply.status == status, f"{method} {path}: {reply.status} {text[:200]}"
     return json.loads(text) if "json" in reply.headers.get("content-type", "") else text
