@@ -20,6 +20,21 @@ fn delay_if_huge(source: Source, delay: Duration = 1m) {
   if source.class_count == huge_class_count { _ = Timer.sleep(delay) }
 }
 
+// How the fits of models that have `troubled_class_count` classes go wrong.
+const troubled_class_count = 4
+type Fault = no_fault | failure
+port type Faults { fault: Fault = :no_fault }
+locked port Trouble = Faults
+
+pub fn Faults.set(edit self, fault: Fault) { @fault = fault }
+pub fn Faults.current(self) -> Fault { @fault }
+
+with Trouble = Faults {}
+
+fn fault_of(source: Source) -> Fault {
+  if source.class_count == troubled_class_count { Trouble.current() } else { :no_fault }
+}
+
 fn add_slow_routes(edit router: http.Router<Text>) {
   accounts.add_routes(edit router)
   models.add_routes(edit router)
@@ -28,6 +43,7 @@ fn add_slow_routes(edit router: http.Router<Text>) {
   refits.start(edit router, piece_size)
   router.background(() => run_workers(ClassPieces, piece => {
     delay_if_huge(piece.source)
+    if fault_of(piece.source) is :failure { fail error.other("a file is damaged") }
     fit_classes(piece)
   }))
 
@@ -241,4 +257,35 @@ test "a small fit's wait depends on the teams ahead of it, and not on its shape"
     wait(2m * (busy_teams / 4) + 2s)
     expect is_ready(eve, small)
   })
+}
+
+test "a refit request has a failing fit tried again at once" with scenarios {
+  scenarios.run(main, () => {
+    ann = sign_up("ann")
+    Trouble.set(:failure)
+    model = start_fit(ann, troubled_class_count)
+    wait(5m)
+    scenarios.kill()
+    Trouble.set(:no_fault)
+    scenarios.start([])
+    expect ann.post("{model}/refit", "").status() == 202
+    expect becomes_true(500ms, () => is_ready(ann, model))
+  })
+}
+
+test "a model whose fit fails says so, and the team's other model doesn't" with scenarios {
+  scenarios.run(main, () => {
+    ann = sign_up("ann")
+    Trouble.set(:failure)
+    model = start_fit(ann, troubled_class_count)
+    other = start_fit(ann, 2)
+    await_fit(ann, other)
+    expect progress(ann, model) == "fitting true" and progress(ann, other) == "ready false"
+  })
+}
+
+// The model's `status` and `failing`.
+fn progress(team: TestClient, model: Str) -> Text {
+  shown = team.get(model)
+  "{shown.text_at("status")} {shown.json_at("failing")}"
 }
