@@ -1,15 +1,19 @@
 // Work takes no time in a scene, so nobody would ever wait for a worker. These scenes run the real
 // jobs and workers in a server where each piece of a huge model takes a minute.
+import sim
 import server/members
 import server/saved_state
 import server/saved_state_disk
 import server/scenarios { TestClient, becomes_true, wait }
 import ./accounts
 import ./batches
+import ./fits
 import ./models
 import ./refits
 import ./results
-import ./scenes { await_fit, batches_of, create_model, set_floor, sign_up, upload }
+import ./scenes {
+  await_fit, batches_of, create_model, pin_fit, set_floor, sign_up, upload, withdraw_batch,
+}
 
 // Pieces are smaller here, and each class of a huge model fills one.
 const piece_size = 1_000
@@ -20,14 +24,16 @@ fn delay_if_huge(source: Source, delay: Duration = 1m) {
   if source.class_count == huge_class_count { _ = Timer.sleep(delay) }
 }
 
-// How the fits of models that have `troubled_class_count` classes go wrong.
+// How the fits of models that have `troubled_class_count` classes go wrong, and when they've tried.
 const troubled_class_count = 4
-type Fault = no_fault | failure
-port type Faults { fault: Fault = :no_fault }
+type Fault = no_fault | failure | crash | miscount
+port type Faults { fault: Fault = :no_fault, tries: List<Moment> = [] }
 locked port Trouble = Faults
 
 pub fn Faults.set(edit self, fault: Fault) { @fault = fault }
 pub fn Faults.current(self) -> Fault { @fault }
+pub fn Faults.add_try(edit self, at: Moment) { @tries.push(at) }
+pub fn Faults.times(self) -> List<Moment> { @tries }
 
 with Trouble = Faults {}
 
@@ -38,19 +44,30 @@ fn fault_of(source: Source) -> Fault {
 fn add_slow_routes(edit router: http.Router<Text>) {
   accounts.add_routes(edit router)
   models.add_routes(edit router)
+  fits.add_routes(edit router)
   batches.add_routes(edit router)
   results.add_routes(edit router)
   refits.start(edit router, piece_size)
   router.background(() => run_workers(ClassPieces, piece => {
     delay_if_huge(piece.source)
-    if fault_of(piece.source) is :failure { fail error.other("a file is damaged") }
-    fit_classes(piece)
+    if piece.source.class_count == troubled_class_count { Trouble.add_try(Clock.now()) }
+    match fault_of(piece.source) {
+      :failure => fail error.other("a file is damaged")
+      :crash => panic("there's no memory")
+      :no_fault | :miscount => fit_classes(piece)
+    }
   }))
 
   router.background(() => run_workers(TallyPieces, piece => {
     // Some of the minute comes after the reads, so that a change can come just before the save.
     delay_if_huge(piece.source, 45s)
-    tallied = tally(piece)
+    var tallied = tally(piece)
+
+    // The store's rules refuse such a fit as it's saved.
+    if fault_of(piece.source) is :miscount {
+      tallied.part = reliability.Table(troubled_class_count)
+    }
+
     delay_if_huge(piece.source, 15s)
     tallied
   }))
@@ -288,4 +305,126 @@ test "a model whose fit fails says so, and the team's other model doesn't" with 
 fn progress(team: TestClient, model: Str) -> Text {
   shown = team.get(model)
   "{shown.text_at("status")} {shown.json_at("failing")}"
+}
+
+// Each way that a try can fail: in its work, by being stopped, or as it's saved.
+fn start_trouble() {
+  sim.allow_panics(100)
+  Trouble.set(each(:failure, :crash, :miscount))
+}
+
+const troubled_batch: List<(List<F64>, Int)> = [([1.0, 1.0, 1.0, 1.0], 1)]
+
+test "however a fit fails, its model is failing until one finishes, and answers as before"
+    with scenarios {
+  set_time_limit(120s)
+  scenarios.run(main, () => {
+    ann = sign_up("ann")
+    model = start_fit(ann, troubled_class_count)
+    await_fit(ann, model)
+    first_table = ann.get("{model}/reliability.csv").body
+    start_trouble()
+    expect upload(ann, model, troubled_batch).status() == 201
+    wait(500ms)
+    expect progress(ann, model) == "fitting true"
+
+    // None of these is a refit request for it, or a withdrawal.
+    expect upload(ann, model, troubled_batch).status() == 201
+    for reply in [set_floor(ann, model, 5), pin_fit(ann, model, 1), ann.delete("{model}/pin")] {
+      expect reply.json_at("failing") == "true"
+    }
+
+    await_fit(ann, start_fit(ann, 2))
+    scenarios.power_loss()
+    scenarios.start([])
+    expect ann.get("/models").json_at("models.0.failing") == "true"
+    expect scenarios.consistently(2m, () => progress(ann, model) == "fitting true")
+    expect ann.get("{model}/reliability.csv").body == first_table
+
+    Trouble.set(:no_fault)
+    await_fit(ann, model)
+    expect progress(ann, model) == "ready false"
+  })
+}
+
+test "however long a fit has failed, its tries are a minute apart at most" with scenarios {
+  set_time_limit(120s)
+  scenarios.run(main, () => {
+    ann = sign_up("ann")
+    start_trouble()
+    model = start_fit(ann, troubled_class_count)
+    wait(20m)
+    scenarios.kill()
+    Trouble.set(:no_fault)
+    scenarios.start([])
+    await_fit(ann, model)
+    tries = Trouble.times()
+    for at in 1..tries.size { expect tries[at] - tries[at - 1] <= 1m + 100ms }
+  })
+}
+
+test "however a fit has failed, a refit request or a withdrawal ends its wait" with scenarios {
+  set_time_limit(120s)
+  scenarios.run(main, () => {
+    ann = sign_up("ann")
+    start_trouble()
+    model = start_fit(ann, troubled_class_count)
+    receipt = upload(ann, model, troubled_batch)
+    wait(5m + 10s)
+    Trouble.set(:no_fault)
+    reply = if each(false, true) {
+      withdraw_batch(ann, model, receipt)
+    } else {
+      ann.post("{model}/refit", "")
+    }
+
+    expect reply.status() < 300
+    expect becomes_true(500ms, () => progress(ann, model) == "ready false")
+  })
+}
+
+test "each team sees just its own failing fits, however many there are" with scenarios {
+  set_time_limit(120s)
+  scenarios.run(main, () => {
+    Trouble.set(:failure)
+    teams = ["ann", "bo"].map(name => sign_up(name))
+    tasks.each_index(2, team => {
+      for _ in 0..60 { _ = start_fit(teams[team], troubled_class_count) }
+    })
+
+    cy = sign_up("cy")
+    slow = start_fit(cy, huge_class_count)
+    wait(1s)
+    expect progress(cy, slow) == "fitting false"
+    for team in teams {
+      expect team.get("/models").body.count(`"failing":true`) == 60
+    }
+  })
+}
+
+test "a fit that's abandoned or cut short hasn't failed" with scenarios {
+  set_time_limit(120s)
+  scenarios.run(main, () => {
+    ann = sign_up("ann")
+    model = start_fit(ann, huge_class_count)
+    receipt = upload(ann, model, [(List.filled(huge_class_count, 0.5), 1)])
+
+    // It's fitting a class, or has read all that it will.
+    wait(each(90s, 5m + 50s))
+    match each("withdrawal", "kill", "stop") {
+      "withdrawal" => expect withdraw_batch(ann, model, receipt).status() == 204
+      "kill" => {
+        scenarios.kill()
+        scenarios.start([])
+      }
+      else => {
+        scenarios.send_sigterm()
+        scenarios.wait_for(2m, () => not scenarios.program_is_running())
+        scenarios.start([])
+      }
+    }
+
+    while progress(ann, model) == "fitting false" { wait(3s) }
+    expect progress(ann, model) == "ready false"
+  })
 }
