@@ -95,6 +95,7 @@ fn refit(caller: SignedIn<Text>, request: Request, id: Str) -> Response {
       fail error.conflict("this model has no samples", code: "no_samples")
     }
 
+    if model.is_fitting() { refits.hurry(edit tx) }
     refits.request(edit tx, id, edit model)
     state.models.put(viewer.key(id), viewer.own(model))
     Accepted(view(state, viewer, id)).respond()

@@ -21,6 +21,7 @@ Refits is jobs.Queue {
 // for its pieces, which may take long on a busy server.
 const options = jobs.Options {
   max_concurrent_per_owner: 1,
+  waits: jobs.doubling(1s, 1m),
   try_timeout: forever,
   give_up: :not_ever,
 }
@@ -60,7 +61,16 @@ pub fn request_floor(edit tx: Tx, id: Str, edit model: Model, floor: Int) {
 pub fn ensure_job(edit tx: Tx, id: Str, model: Model) {
   claim tx.user_id == old tx.user_id
 
-  if not model.is_fitting() { add_job(edit tx, id) }
+  if model.is_fitting() { hurry(edit tx) } else { add_job(edit tx, id) }
+}
+
+// Has the team's failed fits tried again now. The queue then forgets that they've failed, so an
+// upload or a new floor mustn't call this.
+pub fn hurry(edit tx: Tx) {
+  claim tx.user_id == old tx.user_id
+
+  team = copy tx.user_id
+  Refits {}.retry_now_for(edit tx, team)
 }
 
 fn add_job(edit tx: Tx, id: Str) {
