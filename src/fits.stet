@@ -3,6 +3,7 @@ import json { Json }
 import server/http { Request, Response, SignedIn }
 import server/verbs { Verbs }
 import ./access
+import ./failures
 import ./kept_fits
 import ./models
 import ./state { database }
@@ -36,6 +37,7 @@ data Pin is Json { fit: json.RawJson }
 
 fn pin(caller: SignedIn<Text>, request: Request, id: Str, wanted: Pin) -> Response {
   number = whole_number.read("fit", wanted.fit.text())
+  failed = failures.of_team(access.viewer_for(caller))
   database.write(request, caller, (state, tx) => {
     viewer = access.writer_for(tx)
     var model = viewer.model(state, id)
@@ -43,11 +45,12 @@ fn pin(caller: SignedIn<Text>, request: Request, id: Str, wanted: Pin) -> Respon
     if not model.fits.pin(number) { fail access.no_fit() }
     kept_fits.follow_pin(edit state, viewer, id, was, model.fits)
     state.models.put(viewer.key(id), viewer.own(model))
-    http.json_of(200, models.view(state, viewer, id))
+    http.json_of(200, models.view(state, viewer, id, failed))
   })
 }
 
 fn unpin(caller: SignedIn<Text>, request: Request, id: Str) -> Response {
+  failed = failures.of_team(access.viewer_for(caller))
   database.write(request, caller, (state, tx) => {
     viewer = access.writer_for(tx)
     var model = viewer.model(state, id)
@@ -55,6 +58,6 @@ fn unpin(caller: SignedIn<Text>, request: Request, id: Str) -> Response {
     model.fits.unpin()
     kept_fits.follow_pin(edit state, viewer, id, was, model.fits)
     state.models.put(viewer.key(id), viewer.own(model))
-    http.json_of(200, models.view(state, viewer, id))
+    http.json_of(200, models.view(state, viewer, id, failed))
   })
 }

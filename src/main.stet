@@ -12,6 +12,7 @@
 // - A pinned fit is dropped, or stops answering. See fit_rules.stet, and fit_numbers.stet's claims.
 // - A withdrawn batch stays, or reaches a later fit. `State.rules` refuses both.
 // - A refit is lost. refits.stet saves it as a job, in the change that asks for it.
+// - A failing fit looks like a slow one. failures.stet asks the queue, which sees every try.
 // - A huge refit holds up another team's. workers.stet does fits in pieces, which take turns.
 // - A misplaced option is ignored. Every request goes through options.stet, which refuses it.
 // - A team reads another's data. Rows are Private, and the claim below limits who can open them.

@@ -4,6 +4,7 @@ import json { Json }
 import server/http { Accepted, Created, Reply, Request, Response, SignedIn }
 import server/verbs { Verbs }
 import ./access { Viewer }
+import ./failures { Failures }
 import ./model { ClassCount, Model, ModelName, Status }
 import ./refits
 import ./state { State, database }
@@ -25,6 +26,7 @@ pub data ModelView {
   samples: Int,
   fitted_samples: Int,
   status: Status,
+  failing: Bool,
   fit: Int?,
   latest_fit: Int?,
   pinned: Bool,
@@ -34,7 +36,7 @@ pub data ModelView {
 
 pub ModelView is Json { writes_null = true }
 
-pub fn view(state: State, viewer: Viewer, id: Str) -> ModelView {
+pub fn view(state: State, viewer: Viewer, id: Str, failed: Failures) -> ModelView {
   model = viewer.model(state, id)
   ModelView {
     id,
@@ -43,6 +45,7 @@ pub fn view(state: State, viewer: Viewer, id: Str) -> ModelView {
     samples: model.sample_count,
     fitted_samples: model.fitted_count,
     status: model.status(),
+    failing: failed.has(id, model),
     fit: model.fits.in_use(),
     latest_fit: if model.fits.latest == 0 { none } else { model.fits.latest },
     pinned: model.fits.is_pinned,
@@ -54,28 +57,31 @@ pub fn view(state: State, viewer: Viewer, id: Str) -> ModelView {
 data NewModel is Json { name: ModelName, classes: ClassCount }
 
 fn create(caller: SignedIn<Text>, request: Request, new: NewModel) -> Response {
+  failed = failures.of_team(access.viewer_for(caller))
   database.write(request, caller, (state, tx) => {
     viewer = access.writer_for(tx)
     id = tx.new_id()
     if state.deleted_models.has(viewer.key(id)) { panic("a new id has never been used") }
     model = Model { name: new.name, class_count: new.classes }
     state.models.insert(viewer.key(id), viewer.own(model))
-    Created(view(state, viewer, id)).respond()
+    Created(view(state, viewer, id, failed)).respond()
   })
 }
 
 data ModelList is Json { models: List<ModelView> }
 
 fn list(caller: SignedIn<Text>, request: Request) -> ModelList {
+  failed = failures.of_team(access.viewer_for(caller))
   database.read(request, state => {
     viewer = access.viewer_for(caller)
     keys = state.models.all().under(viewer.team()).keys()
-    ModelList { models: keys.map(key => view(state, viewer, key.1)) }
+    ModelList { models: keys.map(key => view(state, viewer, key.1, failed)) }
   })
 }
 
 fn show(caller: SignedIn<Text>, request: Request, id: Str) -> ModelView {
-  database.read(request, state => view(state, access.viewer_for(caller), id))
+  failed = failures.of_team(access.viewer_for(caller))
+  database.read(request, state => view(state, access.viewer_for(caller), id, failed))
 }
 
 fn delete(caller: SignedIn<Text>, request: Request, id: Str) -> Response {
@@ -88,6 +94,7 @@ fn delete(caller: SignedIn<Text>, request: Request, id: Str) -> Response {
 }
 
 fn refit(caller: SignedIn<Text>, request: Request, id: Str) -> Response {
+  failed = failures.of_team(access.viewer_for(caller))
   database.write(request, caller, (state, tx) => {
     viewer = access.writer_for(tx)
     var model = viewer.model(state, id)
@@ -98,18 +105,19 @@ fn refit(caller: SignedIn<Text>, request: Request, id: Str) -> Response {
     if model.is_fitting() { refits.hurry(edit tx) }
     refits.request(edit tx, id, edit model)
     state.models.put(viewer.key(id), viewer.own(model))
-    Accepted(view(state, viewer, id)).respond()
+    Accepted(view(state, viewer, id, failed)).respond()
   })
 }
 
 data NewFloor is Json { floor: Int }
 
 fn set_floor(caller: SignedIn<Text>, request: Request, id: Str, new: NewFloor) -> Response {
+  failed = failures.of_team(access.viewer_for(caller))
   database.write(request, caller, (state, tx) => {
     viewer = access.writer_for(tx)
     var model = viewer.model(state, id)
     refits.request_floor(edit tx, id, edit model, new.floor)
     state.models.put(viewer.key(id), viewer.own(model))
-    http.json_of(200, view(state, viewer, id))
+    http.json_of(200, view(state, viewer, id, failed))
   })
 }

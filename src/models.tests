@@ -7,6 +7,7 @@ test "a model has a name, and 2 to 1,000 classes" with scenarios {
     ann = sign_up("ann")
     created = ann.post("/models", `{"name":"pets","classes":2}`)
     expect created.status() == 201 and created.int_at("classes") == 2
+    expect created.json_at("failing") == "false"
     expect ann.post("/models", `{"name":"big","classes":1000}`).status() == 201
     expect ann.post("/models", `{"name":"big","classes":1001}`).status() == 400
     expect ann.post("/models", `{"name":"one","classes":1}`).status() == 400

@@ -10,9 +10,9 @@ import ./model { Fit, Model, Refit }
 import ./state { State, database }
 import ./workers { Source }
 
-data Refits {}
+pub data Refits {}
 
-Refits is jobs.Queue {
+pub Refits is jobs.Queue {
   name = "refits"
   Value = Refit
 }
