@@ -428,3 +428,26 @@ test "a fit that's abandoned or cut short hasn't failed" with scenarios {
     expect progress(ann, model) == "ready false"
   })
 }
+
+test "a fit that the store won't take is failing until it's saved" with scenarios {
+  set_time_limit(120s)
+  scenarios.run(main, () => {
+    ann = sign_up("ann")
+    (model, waiting) = (start_fit(ann, huge_class_count), start_fit(ann, 2))
+    wait(10s)
+    scenarios.set_disk_fault(each(:full, :error))
+    wait(5m)
+    expect progress(ann, model) == "fitting false"
+
+    wait(1m)
+    expect progress(ann, model) == "fitting true" and progress(ann, waiting) == "fitting false"
+    wait(10m)
+    expect progress(ann, model) == "fitting true"
+    scenarios.set_disk_fault(:ok)
+    expect becomes_true(1m, () => progress(ann, model) == "ready false")
+
+    // The next fit starts clean.
+    expect set_floor(ann, model, 5).status() == 200
+    expect scenarios.consistently(1m, () => progress(ann, model) == "fitting false")
+  })
+}
