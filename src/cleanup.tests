@@ -8,6 +8,7 @@ import server/store
 import ./access
 import ./accounts
 import ./batches
+import ./failures { LastTries, LastTryByTeam }
 import ./main as server
 import ./model { Column, Fit }
 import ./models
@@ -115,7 +116,7 @@ test "making room goes through the team's deleted models, and stops when it has 
 
 // A server whose cleanup never gets a turn, which is the worst that busy uploads can do to it.
 fn serve_without_cleanup() {
-  with saved_state.Store = saved_state_disk.open(database) {
+  with saved_state.Store = saved_state_disk.open(database), LastTries = LastTryByTeam() {
     http.serve(
       "127.0.0.1",
       scenarios.port,

@@ -1,5 +1,7 @@
 // Which of a team's fits are failing. A model has one job until its fit finishes, and the queue
-// records that job's failed tries, whatever their cause.
+// records that job's failed tries, whatever their cause. But while the store is full or failing,
+// the queue just waits to save how a try ended. So each team's last try is remembered in memory
+// too.
 import system
 import server/store
 import ./access { Viewer }
@@ -7,7 +9,23 @@ import ./model { Model }
 import ./refits { Refits }
 import ./state { database }
 
-pub type Failures { failed_models: List<Text> = [] }
+// A try has failed if its fit isn't saved this long after it ended.
+const time_to_save = 5s
+
+// A try that has ended, with its model as that was when it began.
+pub data EndedTry { id: Text, model: Model, at: MonotonicTime }
+
+// A team has one try at a time, and the next begins only once the queue has saved how that ended.
+pub port type LastTryByTeam { tries: Map<Text, EndedTry> = Map() }
+pub locked port LastTries = LastTryByTeam
+
+pub fn LastTryByTeam.new() -> LastTryByTeam { LastTryByTeam {} }
+
+pub fn LastTryByTeam.put(edit self, team: Str, take ended: EndedTry) { @tries[team] = ended }
+
+pub fn LastTryByTeam.get(self, team: Str) -> EndedTry? { copy @tries.get(team) }
+
+pub type Failures { failed_models: List<Text>, old_try: EndedTry? }
 
 // A change can't call this, so a route does before it writes.
 pub fn of_team(viewer: Viewer) -> Failures {
@@ -17,10 +35,18 @@ pub fn of_team(viewer: Viewer) -> Failures {
     failed.filter(job => job.value.team == team).map(job => copy job.value.model)
   })
 
-  Failures { failed_models }
+  last = LastTries.get(team)
+  is_old = last is some(ended) and Clock.monotonic() - ended.at >= time_to_save
+  Failures { failed_models, old_try: if is_old { last } else { none } }
 }
 
 pub fn Failures.has(self, id: Str, model: Model) -> Bool {
+  // The try's fit hasn't been saved, or abandoned for a withdrawal.
+  is_unsaved = @old_try is some(ended)
+    and ended.id == id
+    and ended.model.fits.latest == model.fits.latest
+    and ended.model.withdrawn_count == model.withdrawn_count
+
   // Its fit may have finished since these were read.
-  model.is_fitting() and @failed_models.has(id)
+  model.is_fitting() and (@failed_models.has(id) or is_unsaved)
 }

@@ -12,7 +12,7 @@
 // - A pinned fit is dropped, or stops answering. See fit_rules.stet, and fit_numbers.stet's claims.
 // - A withdrawn batch stays, or reaches a later fit. `State.rules` refuses both.
 // - A refit is lost. refits.stet saves it as a job, in the change that asks for it.
-// - A failing fit looks like a slow one. failures.stet asks the queue, which sees every try.
+// - A failing fit looks like a slow one. See failures.stet.
 // - A huge refit holds up another team's. workers.stet does fits in pieces, which take turns.
 // - A misplaced option is ignored. Every request goes through options.stet, which refuses it.
 // - A team reads another's data. Rows are Private, and the claim below limits who can open them.
@@ -36,6 +36,7 @@ import ./access
 import ./accounts
 import ./batches
 import ./cleanup
+import ./failures { LastTries, LastTryByTeam }
 import ./fits
 import ./keys
 import ./models
@@ -92,6 +93,7 @@ fn main() {
   // Check the settings first, since opening the data may upgrade it, and that can't be undone.
   http_config.validate(host)
   with saved_state.Store = saved_state_disk.open(database),
+      LastTries = LastTryByTeam(),
       ClassPieces = work_queue.new(workers.max_waiting),
       TallyPieces = work_queue.new(workers.max_waiting) {
     cores.each(config.core_count(port), _ => {

@@ -5,6 +5,7 @@ import server/http
 import server/jobs
 import server/saved_state { Operator, Tx }
 import ./access
+import ./failures { EndedTry, LastTries }
 import ./kept_fits
 import ./model { Fit, Model, Refit }
 import ./state { State, database }
@@ -64,7 +65,7 @@ pub fn ensure_job(edit tx: Tx, id: Str, model: Model) {
   if model.is_fitting() { hurry(edit tx) } else { add_job(edit tx, id) }
 }
 
-// Has the team's failed fits tried again now. The queue then forgets that they've failed, so an
+// Has the team's failed fits tried again now. The queue may then forget that they've failed, so an
 // upload or a new floor mustn't call this.
 pub fn hurry(edit tx: Tx) {
   claim tx.user_id == old tx.user_id
@@ -90,10 +91,20 @@ fn run(job: jobs.Job<Refit>, piece_size: Size) -> Fit? {
       floor: model.floor,
     }
 
-    some(workers.fit(source, piece_size))
+    made = workers.fit(source, piece_size) catch e {
+      note_end(job.value, model)
+      fail e
+    }
+
+    note_end(job.value, model)
+    some(made)
   } catch error.Error { status: 404, .. } {
     none
   }
+}
+
+fn note_end(refit: Refit, model: Model) {
+  LastTries.put(refit.team, EndedTry { id: refit.model, model, at: Clock.monotonic() })
 }
 
 // All of a fit's maps take effect together.

@@ -7,6 +7,7 @@ import server/saved_state_disk
 import server/scenarios { TestClient, becomes_true, wait }
 import ./accounts
 import ./batches
+import ./failures { LastTries, LastTryByTeam }
 import ./fits
 import ./models
 import ./refits
@@ -75,6 +76,7 @@ fn add_slow_routes(edit router: http.Router<Text>) {
 
 fn main() {
   with saved_state.Store = saved_state_disk.open(database),
+      LastTries = LastTryByTeam(),
       ClassPieces = work_queue.new(max_waiting),
       TallyPieces = work_queue.new(max_waiting) {
     http.serve(
