@@ -1,5 +1,6 @@
 #!/usr/bin/env python3
-"""Fills a team's quota, and kills the server while it fits that. It needs about 2 GB of disk.
+"""Fills a team's quota, and kills the server while it fits that. Then fills it again with the
+model that takes the most memory. It needs about 3 GB of disk.
 
 Run it in an empty folder, with the built program's path in PROGRAM, and with PORT and URL set."""
 import json
@@ -9,7 +10,7 @@ import sys
 import time
 
 sys.path.insert(0, os.path.join(os.path.dirname(os.path.abspath(__file__)), "../test/support"))
-from service import Model, Server, call, new_pipeline, noisy_samples
+from service import Model, Server, call, distinct_batches, new_pipeline, noisy_samples
 
 rng = random.Random(1)
 batch = json.dumps({"samples": noisy_samples(rng, 250, 1_000), "refit": False}).encode()
@@ -48,4 +49,12 @@ with Server() as server:
     call("DELETE", full.path, token=key, status=204)
     other.post("/batches", small_batch, 201)
     other.await_fit()
+
+    call("DELETE", other.path, token=key, status=204)
+    largest = Model(key, 20)
+    for body in distinct_batches(rng, 400, 20):
+        largest.post("/batches", body, 201)
+    largest.post("/refit", status=202)
+    largest.await_fit(600)
+    assert largest.get()["fitted_samples"] == 5_000_000
     server.stop_cleanly()

@@ -8,9 +8,16 @@ import urllib.error
 import urllib.request
 
 
+# README.md says that the largest model fits under this limit.
+ENOUGH_MEMORY = "1G"
+
+
 class Server:
+    def __init__(self, memory=ENOUGH_MEMORY):
+        self.settings = {**os.environ, "STET_MEMORY": memory}
+
     def __enter__(self):
-        self.process = subprocess.Popen([os.environ["PROGRAM"]], stdout=subprocess.PIPE)
+        self.process = subprocess.Popen([os.environ["PROGRAM"]], stdout=subprocess.PIPE, env=self.settings)
         assert self.process.stdout.readline(), "the server didn't start"
         return self
 
@@ -69,11 +76,13 @@ class Model:
     def delete(self, path, status=204):
         return call("DELETE", self.path + path, token=self.key, status=status)
 
-    def await_fit(self, seconds=120):
+    def await_fit(self, seconds=120, has_failed=False):
         deadline = time.monotonic() + seconds
-        while self.get()["status"] != "ready":
+        while (shown := self.get())["status"] != "ready":
+            assert has_failed or not shown["failing"], "a try at the fit failed"
             assert time.monotonic() < deadline, "the fit didn't finish"
             time.sleep(0.01)
+        assert not shown["failing"]
 
 
 def noisy_samples(rng, count, classes, digits=17):
@@ -83,3 +92,13 @@ def noisy_samples(rng, count, classes, digits=17):
         {"scores": [round(rng.gauss(c == label, 1), digits) for c in range(classes)], "label": label}
         for label in labels
     ]
+
+
+def distinct_batches(rng, count, classes):
+    """The bodies of `count` of the largest batches, held back. No two scores tie, which takes the
+    most memory to fit."""
+    labels = [rng.randrange(classes) for _ in range(250_000 // classes)]
+    scores = lambda label: ",".join(f"{rng.gauss(c == label, 1):.11f}#" for c in range(classes))
+    samples = ",".join(f'{{"scores":[{scores(label)}],"label":{label}}}' for label in labels)
+    template = f'{{"samples":[{samples}],"refit":false}}'.encode()
+    return (template.replace(b"#", b"%03d" % number) for number in range(count))
