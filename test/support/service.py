@@ -1,4 +1,5 @@
 """Runs the built server, whose path is in PROGRAM, and calls it at URL."""
+import http.client
 import json
 import os
 import signal
@@ -6,6 +7,7 @@ import subprocess
 import time
 import urllib.error
 import urllib.request
+from concurrent.futures import ThreadPoolExecutor
 
 
 # README.md says that the largest model fits under this limit.
@@ -49,6 +51,25 @@ def call(method, path, body=None, token=None, status=200):
     text = reply.read().decode()
     assert reply.status == status, f"{method} {path}: {reply.status} {text[:200]}"
     return json.loads(text) if "json" in reply.headers.get("content-type", "") else text
+
+
+def send_keyed(token, numbers, write_for, status):
+    """Sends `write_for(number)`, a method, a path and a body, for each number and with that as its
+    Idempotency-Key, on 32 connections. Each has to get `status`. Returns the first reply's JSON."""
+    def send_some(some):
+        connection = http.client.HTTPConnection("127.0.0.1", int(os.environ["PORT"]))
+        first = None
+        for number in some:
+            headers = {"authorization": f"Bearer {token}", "idempotency-key": f"write-{number}"}
+            connection.request(*write_for(number), headers)
+            reply = connection.getresponse()
+            text = reply.read()
+            assert reply.status == status, f"write {number}: {reply.status} {text}"
+            first = first or json.loads(text)
+        return first
+
+    with ThreadPoolExecutor(32) as pool:
+        return list(pool.map(send_some, [numbers[start::32] for start in range(32)]))[0]
 
 
 def new_pipeline(team):
