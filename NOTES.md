@@ -60,7 +60,7 @@ None.
 - A model's only remaining batch can't be withdrawn.
 - A withdrawal abandons any fit of the model that's running, which gets no number. Its own refit serves that request too, and makes a fit even if the samples are those of the latest.
 - Retrying a withdrawn batch's upload with its `Idempotency-Key` gives the first receipt, and doesn't bring the batch back.
-- A batch of under 100 samples counts as 100 toward the team's quota. A write that would pass a quota gets 409.
+- A write that would pass a quota gets 409.
 - Withdrawing a batch or deleting a model frees its quota at once. A deleted model's samples are removed in the background. An upload that comes meanwhile removes as many scores as it adds, so it takes longer.
 
 ### Options

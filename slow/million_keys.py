@@ -14,8 +14,9 @@ MAX_KEYS = 1_000_000
 
 
 def memory_of(server):
+    """In MB."""
     with open(f"/proc/{server.process.pid}/status") as status:
-        return next(int(line.split()[1]) for line in status if line.startswith("VmRSS"))
+        return next(int(line.split()[1]) // 1024 for line in status if line.startswith("VmRSS"))
 
 
 # So many uploads would pass the quota, and these writes store nothing but their keys.
@@ -38,5 +39,8 @@ with Server() as server, ThreadPoolExecutor(1) as pool:
 with Server() as server:
     assert send_keyed(model.key, [0], set_floor, 200) == first_reply
     assert send_keyed(model.key, [MAX_KEYS], set_floor, 429)["error"] == "too_many"
-    assert memory_of(server) < 2 * empty_memory
+
+    # Keys that were held in memory would take over 300 MB. A start takes 10 to 20 MB more after any
+    # burst of writes, and the index of these takes about 15.
+    assert memory_of(server) - empty_memory < 50
     server.stop_cleanly()

@@ -78,6 +78,9 @@ fn sign_in(request: http.SignInRequest) -> auth.SignIn<Text> {
   members.identify_caller(request, database.members())
 }
 
+// A team's idempotency keys last a day. They're kept on disk, since State has tables there.
+const store_options = saved_state.Options { max_idempotency_keys_per_caller: 1_000_000 }
+
 // HOSTS lists the names that the server answers to, and DATA is the folder for its data.
 fn main() {
   system.private_file_modes()  // so that this machine's other users can't read what it saves
@@ -92,7 +95,7 @@ fn main() {
 
   // Check the settings first, since opening the data may upgrade it, and that can't be undone.
   http_config.validate(host)
-  with saved_state.Store = saved_state_disk.open(database),
+  with saved_state.Store = saved_state_disk.open(database, store_options),
       LastTries = LastTryByTeam(),
       ClassPieces = work_queue.new(workers.max_waiting),
       TallyPieces = work_queue.new(workers.max_waiting) {
