@@ -45,7 +45,7 @@ fn pin(caller: SignedIn<Text>, request: Request, id: Str, wanted: Pin) -> Respon
     if not model.fits.pin(number) { fail access.no_fit() }
     kept_fits.follow_pin(edit state, viewer, id, was, model.fits)
     state.models.put(viewer.key(id), viewer.own(model))
-    http.json_of(200, models.view(state, viewer, id, failed))
+    http.json_of(200, models.view(state, viewer, id, model, failed))
   })
 }
 
@@ -58,6 +58,6 @@ fn unpin(caller: SignedIn<Text>, request: Request, id: Str) -> Response {
     model.fits.unpin()
     kept_fits.follow_pin(edit state, viewer, id, was, model.fits)
     state.models.put(viewer.key(id), viewer.own(model))
-    http.json_of(200, models.view(state, viewer, id, failed))
+    http.json_of(200, models.view(state, viewer, id, model, failed))
   })
 }

@@ -36,8 +36,7 @@ pub data ModelView {
 
 pub ModelView is Json { writes_null = true }
 
-pub fn view(state: State, viewer: Viewer, id: Str, failed: Failures) -> ModelView {
-  model = viewer.model(state, id)
+pub fn view(state: State, viewer: Viewer, id: Str, model: Model, failed: Failures) -> ModelView {
   ModelView {
     id,
     name: model.name,
@@ -64,7 +63,7 @@ fn create(caller: SignedIn<Text>, request: Request, new: NewModel) -> Response {
     if state.deleted_models.has(viewer.key(id)) { panic("a new id has never been used") }
     model = Model { name: new.name, class_count: new.classes }
     state.models.insert(viewer.key(id), viewer.own(model))
-    Created(view(state, viewer, id, failed)).respond()
+    Created(view(state, viewer, id, model, failed)).respond()
   })
 }
 
@@ -74,14 +73,19 @@ fn list(caller: SignedIn<Text>, request: Request) -> ModelList {
   failed = failures.of_team(access.viewer_for(caller))
   database.read(request, state => {
     viewer = access.viewer_for(caller)
-    keys = state.models.all().under(viewer.team()).keys()
-    ModelList { models: keys.map(key => view(state, viewer, key.1, failed)) }
+    rows = state.models.all().under(viewer.team())
+    ModelList {
+      models: rows.map(row => view(state, viewer, row.key().1, viewer.open(row.value()), failed)),
+    }
   })
 }
 
 fn show(caller: SignedIn<Text>, request: Request, id: Str) -> ModelView {
   failed = failures.of_team(access.viewer_for(caller))
-  database.read(request, state => view(state, access.viewer_for(caller), id, failed))
+  database.read(request, state => {
+    viewer = access.viewer_for(caller)
+    view(state, viewer, id, viewer.model(state, id), failed)
+  })
 }
 
 fn delete(caller: SignedIn<Text>, request: Request, id: Str) -> Response {
@@ -105,7 +109,7 @@ fn refit(caller: SignedIn<Text>, request: Request, id: Str) -> Response {
     if model.is_fitting() { refits.hurry(edit tx) }
     refits.request(edit tx, id, edit model)
     state.models.put(viewer.key(id), viewer.own(model))
-    Accepted(view(state, viewer, id, failed)).respond()
+    Accepted(view(state, viewer, id, model, failed)).respond()
   })
 }
 
@@ -118,6 +122,6 @@ fn set_floor(caller: SignedIn<Text>, request: Request, id: Str, new: NewFloor) -
     var model = viewer.model(state, id)
     refits.request_floor(edit tx, id, edit model, new.floor)
     state.models.put(viewer.key(id), viewer.own(model))
-    http.json_of(200, view(state, viewer, id, failed))
+    http.json_of(200, view(state, viewer, id, model, failed))
   })
 }
