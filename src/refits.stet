@@ -82,7 +82,8 @@ fn add_job(edit tx: Tx, id: Str) {
 // Returns none if the model is deleted or a batch is withdrawn meanwhile.
 fn run(job: jobs.Job<Refit>, piece_size: Size) -> Fit? {
   {
-    model = access.fitter_for(job).model(database.state(), job.value.model)
+    (viewer, id) = (access.fitter_for(job), job.value.model)
+    model = viewer.model(database.state(), id)
     source = Source {
       job,
       class_count: model.class_count,
@@ -92,6 +93,7 @@ fn run(job: jobs.Job<Refit>, piece_size: Size) -> Fit? {
     }
 
     made = workers.fit(source, piece_size) catch e {
+      if viewer.model(database.state(), id).withdrawn_count != model.withdrawn_count { return none }
       note_end(job.value, model)
       fail e
     }

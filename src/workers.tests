@@ -27,7 +27,7 @@ fn delay_if_huge(source: Source, delay: Duration = 1m) {
 
 // How the fits of models that have `troubled_class_count` classes go wrong, and when they've tried.
 const troubled_class_count = 4
-type Fault = no_fault | failure | crash | miscount
+type Fault = no_fault | failure | slow_failure | crash | miscount
 port type Faults { fault: Fault = :no_fault, tries: List<Moment> = [] }
 locked port Trouble = Faults
 
@@ -54,6 +54,10 @@ fn add_slow_routes(edit router: http.Router<Text>) {
     if piece.source.class_count == troubled_class_count { Trouble.add_try(Clock.now()) }
     match fault_of(piece.source) {
       :failure => fail error.other("a file is damaged")
+      :slow_failure => {
+        _ = Timer.sleep(10s)
+        fail error.other("a file is damaged")
+      }
       :crash => panic("there's no memory")
       :no_fault | :miscount => fit_classes(piece)
     }
@@ -382,6 +386,21 @@ test "however a fit has failed, a refit request or a withdrawal ends its wait" w
 
     expect reply.status() < 300
     expect becomes_true(500ms, () => progress(ann, model) == "ready false")
+  })
+}
+
+test "a try that fails after a withdrawal is followed by another at once" with scenarios {
+  scenarios.run(main, () => {
+    ann = sign_up("ann")
+    Trouble.set(:slow_failure)
+    model = start_fit(ann, troubled_class_count)
+    receipt = upload(ann, model, troubled_batch)
+    wait(5m)
+    try_count = Trouble.times().size
+    while Trouble.times().size == try_count { wait(1s) }
+    expect withdraw_batch(ann, model, receipt).status() == 204
+    Trouble.set(:no_fault)
+    expect becomes_true(11s, () => progress(ann, model) == "ready false")
   })
 }
 
