@@ -40,7 +40,7 @@ None.
 - A model keeps its ten newest fits, and the ten different fits that were pinned most recently. Pinning a fit again makes it the most recent. Any other is dropped for good.
 - A request that names no fit uses the pinned one, or else the latest. Before the first, it gets 409 `not_fitted`.
 - A whole number that isn't a kept fit gets 404 `no_fit`, even if it's negative or huge, or the model has no fit yet. Anything else gets 400, including `null`, `"1"`, a number with an exponent and an empty `?fit=`. `1.0` is fit 1.
-- A fit that fails is tried again after a second, and the wait doubles up to a minute. It's never given up. A refit request or a withdrawal on a `fitting` model has all of the team's failed fits tried again at once. An upload or a new floor doesn't. A refit request that comes during a try doesn't shorten the wait after it.
+- A fit that fails is tried again after a second, and the wait doubles up to a minute. It's never given up. A refit request or a withdrawal on a `fitting` model has all of the team's failed fits tried again at once. So does a restart, but an upload or a new floor doesn't. A refit request that comes during a try doesn't shorten the wait after it.
 - A fit that the store won't take, as when its disk or its memory is full, waits to be saved. Its model is `failing` from five seconds on, and the team's other fits wait behind it. A restart loses that fit, and clears `failing` until it has been made again.
 - A team's own models are fitted one at a time.
 - Once four teams hold every worker, a small fit waits for one of their classes to finish. More teams make that longer.

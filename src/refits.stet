@@ -3,6 +3,7 @@
 import error
 import server/http
 import server/jobs
+import server/rules
 import server/saved_state { Operator, Tx }
 import ./access
 import ./failures { EndedTry, LastTries }
@@ -28,6 +29,10 @@ const options = jobs.Options {
 }
 
 pub fn start(edit router: http.Router<Text>, piece_size: Size = workers.usual_piece_size) {
+  // A restart may have removed the cause of a failure, and earlier builds saved longer waits.
+  router.background(
+    () => database.change(rules.no_caller(), (_, tx) => Refits {}.retry_all_now(edit tx))
+  )
   database.background(
     edit router,
     operator => Refits {}.run(

@@ -389,6 +389,19 @@ test "however a fit has failed, a refit request or a withdrawal ends its wait" w
   })
 }
 
+test "a restart ends a failed fit's wait, whichever build set it" with scenarios {
+  scenarios.run(main, () => {
+    ann = sign_up("ann")
+    Trouble.set(:failure)
+    model = start_fit(ann, troubled_class_count)
+    wait(5m + 10s)
+    scenarios.kill()
+    Trouble.set(:no_fault)
+    scenarios.start([])
+    expect becomes_true(500ms, () => is_ready(ann, model))
+  })
+}
+
 test "a try that fails after a withdrawal is followed by another at once" with scenarios {
   scenarios.run(main, () => {
     ann = sign_up("ann")
