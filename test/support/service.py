@@ -9,7 +9,6 @@ import urllib.error
 import urllib.request
 from concurrent.futures import ThreadPoolExecutor
 
-
 # README.md says that the largest model fits under this limit.
 ENOUGH_MEMORY = "1G"
 
@@ -19,7 +18,8 @@ class Server:
         self.settings = {**os.environ, "STET_MEMORY": memory}
 
     def __enter__(self):
-        self.process = subprocess.Popen([os.environ["PROGRAM"]], stdout=subprocess.PIPE, env=self.settings)
+        program = os.environ["PROGRAM"]
+        self.process = subprocess.Popen([program], stdout=subprocess.PIPE, env=self.settings)
         assert self.process.stdout.readline(), "the server didn't start"
         return self
 
