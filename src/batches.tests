@@ -2,7 +2,7 @@ import tasks
 import server/scenarios { TestClient }
 import ./scenes {
   answer_of, await_fit, batch_a, batch_b, batch_c, batches_of, calibrate, create_model, fit_batch,
-  refusal_of, sign_up, with_server, withdraw_batch,
+  hold_back, refusal_of, sign_up, with_server, withdraw_batch,
 }
 
 test "each class sees its own scores, and is positive where it's the label" {
@@ -88,8 +88,7 @@ test "a page has at most 1,000 batches" with scenarios {
   with_server(() => {
     ann = sign_up("ann")
     model = create_model(ann, 2)
-    held = `{"samples":[{"scores":[1,2],"label":0}],"refit":false}`
-    all = List.filled_by(1_001, _ => (ann.post("{model}/batches", held).int_at("batch"), 1))
+    all = List.filled_by(1_001, _ => (hold_back(ann, model, [([1.0, 2.0], 0)]).int_at("batch"), 1))
     expect batches_of(ann, model) == all[..1_000]
     expect batches_of(ann, model, "?after={all[999].0}") == all[1_000..]
   })
@@ -105,9 +104,7 @@ test "a withdrawal refits all that's left, and the last batch can't be withdrawn
       expect refusal_of(ann.delete("{model}/batches/{unknown}")) == "404 no_batch"
     }
 
-    held =
-      `{"samples":[{"scores":[0.6,0.4],"label":0},{"scores":[0.6,0.4],"label":0}],"refit":false}`
-    c = ann.post("{model}/batches", held)
+    c = hold_back(ann, model, batch_c)
     expect withdraw_batch(ann, model, a).status() == 204
     expect ann.get(model).int_at("samples") == 2
     await_fit(ann, model)

@@ -1,33 +1,17 @@
 import tasks
 import server/scenarios { TestClient }
 import ./scenes {
-  answer_of, await_fit, batch_a, batch_b, batch_c, calibrate, pin_fit, upload, create_model,
-  fit_batch, kept_fits, pipeline_of, refusal_of, set_floor, sign_up, with_server, withdraw_batch,
-}
-
-// Vectors for a model of two classes.
-const even = "[0.6,0.4]"
-const lopsided = "[0.9,0.1]"
-
-// A batch for a model of three.
-const batch_d: List<(List<F64>, Int)> = [
-  ([0.7, 0.2, 0.1], 0),
-  ([0.6, 0.3, 0.1], 0),
-  ([0.7, 0.3, 0.0], 1),
-  ([0.1, 0.8, 0.1], 1),
-  ([0.2, 0.2, 0.6], 2),
-]
-
-fn calibrate_one(team: TestClient, model: Str, vector: Str) -> scenarios.Reply {
-  team.post("{model}/calibrate", `{"vectors":[` + vector + "]}")
+  answer_of, await_fit, batch_a, batch_b, batch_c, batch_d, calibrate, create_model, even,
+  fit_batch, hold_back, kept_fits, lopsided, pin_fit, pipeline_of, refusal_of, set_floor, sign_up,
+  upload, with_server, withdraw_batch,
 }
 
 fn probabilities(team: TestClient, model: Str, vector: Str) -> Text {
-  calibrate_one(team, model, vector).json_at("results.0.probabilities")
+  calibrate(team, model, vector: vector).json_at("results.0.probabilities")
 }
 
 fn raw(team: TestClient, model: Str, vector: Str) -> Text {
-  calibrate_one(team, model, vector).json_at("results.0.raw")
+  calibrate(team, model, vector: vector).json_at("results.0.raw")
 }
 
 // Sets the floor, and waits until it's fitted.
@@ -105,7 +89,7 @@ test "a floor that's set before any samples is used by the first fit" with scena
     ann = sign_up("ann")
     (model, vector) = (create_model(ann, 3), "[0.65,0.3,0.05]")
     expect set_floor(ann, model, 1_000).text_at("status") == "unfitted"
-    expect refusal_of(calibrate_one(ann, model, vector)) == "409 not_fitted"
+    expect refusal_of(calibrate(ann, model, vector: vector)) == "409 not_fitted"
     _ = fit_batch(ann, model, batch_d)
     expect kept_fits(ann, model) == [1]
     expect probabilities(ann, model, vector) == "[570715,428285,1000]"
@@ -162,10 +146,10 @@ test "every reply shows the floor of the fit that it's about" with scenarios {
     fit_floor(ann, model, 1_000)
     expect ann.get(model).int_at("floor") == 1_000 and ann.get(model).int_at("fit_floor") == 0
 
-    pinned = calibrate_one(ann, model, lopsided)
+    pinned = calibrate(ann, model, vector: lopsided)
     expect pinned.json_at("results.0.probabilities") == "[1000000,0]"
       and pinned.int_at("floor") == 0
-    named = ann.post("{model}/calibrate", `{"vectors":[[0.9,0.1]],"fit":3}`)
+    named = calibrate(ann, model, "3", lopsided)
     expect named.json_at("results.0.probabilities") == "[400200,599800]"
     expect named.int_at("floor") == 1_000
 
@@ -183,9 +167,8 @@ test "a new floor leaves out the batches that are held back" with scenarios {
     ann = sign_up("ann")
     (fitted, unfitted) = (create_model(ann, 2), create_model(ann, 2))
     _ = fit_batch(ann, fitted, batch_a)
-    held = `{"samples":[{"scores":[0.9,0.1],"label":1}],"refit":false}`
     for model in [fitted, unfitted] {
-      expect ann.post("{model}/batches", held).status() == 201
+      expect hold_back(ann, model, [([0.9, 0.1], 1)]).status() == 201
       expect set_floor(ann, model, 1_000).status() == 200
     }
 

@@ -3,13 +3,15 @@ import server/access_test { Customer }
 import server/request_search
 import server/scenarios { anonymous, day, wait }
 import server/two_worlds
-import ./scenes { await_fit, create_model, log_in, pipeline_of, sign_up, upload, with_server }
+import ./scenes {
+  await_fit, create_model, hold_back, log_in, pipeline_of, sign_up, upload, with_server,
+}
 
 fn set_up_team(name: Str) -> Customer {
   (owner, spare) = (sign_up(name), log_in(name))
   model = create_model(owner, 2, "{name}'s pets")
   _ = upload(owner, model, [([0.2, 0.8], 1), ([0.6, 0.4], 0)])
-  _ = owner.post("{model}/batches", `{"samples":[{"scores":[1,2],"label":0}],"refit":false}`)
+  _ = hold_back(owner, model, [([1.0, 2.0], 0)])
   _ = owner.put("{model}/floor", `{"floor":1000}`)
   await_fit(owner, model)
   _ = owner.post("{model}/calibrate", `{"vectors":[[0.3,0.7],[2,0.5]]}`)

@@ -2,8 +2,8 @@ import json
 import multipart
 import server/scenarios { Reply, TestClient, anonymous, served_routes }
 import ./scenes {
-  answer_of, await_fit, batch_a, batch_b, calibrate, create_model, fit_batch, pin_fit, refusal_of,
-  sign_up, upload, with_server,
+  answer_of, await_fit, batch_a, batch_b, calibrate, create_model, fit_batch, hold_back, pin_fit,
+  refusal_of, sign_up, upload, with_server,
 }
 
 fn refuses_name(reply: Reply, name: Str) -> Bool {
@@ -123,8 +123,7 @@ fn set_up_team() -> Team {
   model = create_model(client, 2)
   for batch in [batch_a, batch_b] { _ = fit_batch(client, model, batch) }
   expect pin_fit(client, model, 1).status() == 200
-  held = `{"samples":[{"scores":[1,1],"label":0}],"refit":false}`
-  expect client.post("{model}/batches", held).status() == 201
+  expect hold_back(client, model, [([1.0, 1.0], 0)]).status() == 201
   key = client.post("/keys", `{"label":"nightly"}`).text_at("id")
   Team { client, model, key }
 }

@@ -1,6 +1,6 @@
 import tasks
 import server/scenarios
-import ./scenes { await_fit, create_model, sign_up, upload, with_server }
+import ./scenes { await_fit, create_model, hold_back, sign_up, upload, with_server }
 
 test "an upload is fitted in the background" with scenarios {
   with_server(() => {
@@ -54,10 +54,9 @@ test "a batch that's held back changes no answer until the team asks for a refit
     expect ann.post("{model}/refit", "").status() == 409
 
     // The first fit may still be running when the second batch arrives.
-    held = `{"samples":[{"scores":[1,1],"label":0}],"refit":false}`
     simulate(only: [], () => {
       expect upload(ann, model, [([1.0, 1.0], 1)]).status() == 201
-      expect ann.post("{model}/batches", held).status() == 201
+      expect hold_back(ann, model, [([1.0, 1.0], 0)]).status() == 201
     })
 
     scenarios.wait(1m)

@@ -1,16 +1,6 @@
 import tasks
 import server/scenarios { TestClient, kill }
-import ./scenes { await_fit, create_model, pipeline_of, sign_up, upload, with_server }
-
-// Class 0's map is 0, and 2/3 from 0.6. Class 1's is 0, 1/2 from 0.3 and 1 from 0.8. Class 2's is
-// 0, and 1 from 0.6.
-const pets: List<(List<F64>, Int)> = [
-  ([0.7, 0.2, 0.1], 0),
-  ([0.6, 0.3, 0.1], 0),
-  ([0.7, 0.3, 0.0], 1),
-  ([0.1, 0.8, 0.1], 1),
-  ([0.2, 0.2, 0.6], 2),
-]
+import ./scenes { await_fit, batch_d, create_model, pipeline_of, sign_up, upload, with_server }
 
 const query = `{"vectors":[[0.65,0.3,0.05],[0.1,0.1,0.1],[9,9,9]]}`
 
@@ -21,7 +11,7 @@ const answer = `{"fit":1,"fitted_samples":5,"floor":0,"results":[`
 
 fn fitted_model(team: TestClient) -> Text {
   model = create_model(team, 3)
-  expect upload(team, model, pets).status() == 201
+  expect upload(team, model, batch_d).status() == 201
   await_fit(team, model)
   model
 }
@@ -41,7 +31,10 @@ test "the answer doesn't depend on how samples were batched or ordered" with sce
   with_server(() => {
     ann = sign_up("ann")
     model = create_model(ann, 3)
-    statuses = simulate(only: [], () => tasks.map(pets, pet => upload(ann, model, [pet]).status()))
+    statuses = simulate(only: [], () => {
+      tasks.map(batch_d, sample => upload(ann, model, [sample]).status())
+    })
+
     expect statuses.all(status => status == 201)
     await_fit(ann, model)
 

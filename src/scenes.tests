@@ -29,11 +29,20 @@ pub fn create_model(team: TestClient, classes: Int, name: Str = "pets") -> Text 
 }
 
 // Each sample is its scores and its label.
-pub fn upload(team: TestClient, model: Str, samples: [(List<F64>, Int)]) -> Reply {
+fn samples_json(samples: [(List<F64>, Int)]) -> Text {
   items = samples.map(
     ((scores, label)) => json.object().put("scores", scores).put("label", label).finish()
   )
-  team.post("{model}/batches", `{"samples":[` + items.join(",") + "]}")
+  "[" + items.join(",") + "]"
+}
+
+pub fn upload(team: TestClient, model: Str, samples: [(List<F64>, Int)]) -> Reply {
+  team.post("{model}/batches", `{"samples":` + samples_json(samples) + "}")
+}
+
+// Uploads a batch that starts no refit.
+pub fn hold_back(team: TestClient, model: Str, samples: [(List<F64>, Int)]) -> Reply {
+  team.post("{model}/batches", `{"samples":` + samples_json(samples) + `,"refit":false}`)
 }
 
 pub fn await_fit(team: TestClient, model: Str) {
@@ -65,10 +74,24 @@ pub const batch_a: List<(List<F64>, Int)> = [
 pub const batch_b: List<(List<F64>, Int)> = [([0.9, 0.1], 1), ([0.9, 0.1], 1)]
 pub const batch_c: List<(List<F64>, Int)> = [([0.6, 0.4], 0), ([0.6, 0.4], 0)]
 
-// Calibrates the vector [0.6, 0.4]. `fit` is the JSON that names a fit, if there is any.
-pub fn calibrate(team: TestClient, model: Str, fit: Str? = none) -> Reply {
+// A batch for a model of three. Class 0's map is 0, and 2/3 from 0.6. Class 1's is 0, 1/2 from 0.3
+// and 1 from 0.8. Class 2's is 0, and 1 from 0.6.
+pub const batch_d: List<(List<F64>, Int)> = [
+  ([0.7, 0.2, 0.1], 0),
+  ([0.6, 0.3, 0.1], 0),
+  ([0.7, 0.3, 0.0], 1),
+  ([0.1, 0.8, 0.1], 1),
+  ([0.2, 0.2, 0.6], 2),
+]
+
+// Vectors for a model of two classes.
+pub const even = "[0.6,0.4]"
+pub const lopsided = "[0.9,0.1]"
+
+// Calibrates one vector. `fit` is the JSON that names a fit, if there is any.
+pub fn calibrate(team: TestClient, model: Str, fit: Str? = none, vector: Str = even) -> Reply {
   naming = if fit is some(sent) { `,"fit":` + sent } else { "" }
-  team.post("{model}/calibrate", `{"vectors":[[0.6,0.4]]` + naming + "}")
+  team.post("{model}/calibrate", `{"vectors":[` + vector + "]" + naming + "}")
 }
 
 // The fit that answered, its sample count and its probabilities.

@@ -13,7 +13,8 @@ import ./models
 import ./refits
 import ./results
 import ./scenes {
-  await_fit, batches_of, create_model, pin_fit, set_floor, sign_up, upload, withdraw_batch,
+  await_fit, batches_of, create_model, hold_back, pin_fit, set_floor, sign_up, upload,
+  withdraw_batch,
 }
 
 // Pieces are smaller here, and each class of a huge model fills one.
@@ -171,8 +172,7 @@ test "a fit that's running when a batch is withdrawn gives way to one without it
   scenarios.run(main, () => {
     ann = sign_up("ann")
     model = create_model(ann, huge_class_count)
-    held = `{"samples":[{"scores":[1,1,1,1,1],"label":1}],"refit":false}`
-    expect ann.post("{model}/batches", held).status() == 201
+    expect hold_back(ann, model, [(List.filled(huge_class_count, 1.0), 1)]).status() == 201
     samples = List.filled(huge_sample_count, (List.filled(huge_class_count, 0.5), 0))
     expect upload(ann, model, samples).status() == 201
 
