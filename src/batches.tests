@@ -63,6 +63,22 @@ test "whatever fails, an accepted batch is kept and a retry doesn't add it twice
   })
 }
 
+test "an idempotency key stands for one request of one team" with scenarios {
+  with_server(() => {
+    (ann, bo) = (sign_up("ann"), sign_up("bo"))
+    (anns, bos) = (create_model(ann, 2), create_model(bo, 2))
+    keyed = ann.with_header("idempotency-key", "night-1")
+    first = fit_batch(keyed, anns, batch_a)
+    expect refusal_of(scenes.upload(keyed, anns, batch_b)) == "409 key_reused"
+    expect fit_batch(bo.with_header("idempotency-key", "night-1"), bos, batch_b).body
+      == `{"batch":1,"added":2,"samples":2}`
+
+    again = scenes.upload(keyed, anns, batch_a)
+    expect again.status() == 201 and again.body == first.body
+    expect ann.get(anns).int_at("samples") == 4
+  })
+}
+
 test "batches are listed oldest first, under the numbers on their receipts" with scenarios {
   with_server(() => {
     ann = sign_up("ann")

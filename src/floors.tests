@@ -198,3 +198,22 @@ test "whatever fails while floors and a batch arrive together, a ready model use
     if replies[2].end is :status(201) { expect ann.get(model).int_at("fitted_samples") == 6 }
   })
 }
+
+test "withdrawing a held-back batch makes a fit, which has the floor" with scenarios {
+  with_server(() => {
+    ann = sign_up("ann")
+    model = create_model(ann, 2)
+    _ = fit_batch(ann, model, batch_a)
+    b = hold_back(ann, model, batch_b)
+    fit_floor(ann, model, 1_000)
+    expect withdraw_batch(ann, model, b).status() == 204
+    await_fit(ann, model)
+    expect ann.get("{model}/fits").json_at("fits")
+      == `[{"fit":1,"samples":4,"floor":0},`
+        + `{"fit":2,"samples":4,"floor":1000},{"fit":3,"samples":4,"floor":1000}]`
+    expect probabilities(ann, model, lopsided) == "[999000,1000]"
+
+    expect fit_batch(ann, model, batch_c).body == `{"batch":7,"added":2,"samples":6}`
+    expect probabilities(ann, model, even) == "[749500,250500]"
+  })
+}

@@ -1,5 +1,5 @@
 import server/scenarios { day, wait }
-import ./scenes { create_model, pipeline_of, sign_up, with_server }
+import ./scenes { create_model, log_in, pipeline_of, sign_up, with_server }
 
 test "a key acts for its team until it's revoked" with scenarios {
   with_server(() => {
@@ -31,5 +31,24 @@ test "an old session needs the password to make a key" with scenarios {
     wait(day)
     expect ann.post("/keys", `{"label":"nightly"}`).status() == 403
     expect ann.post("/keys", `{"label":"nightly","password":"ann password"}`).status() == 201
+  })
+}
+
+test "a key outlasts a logout but not its account, even if another team takes the name"
+    with scenarios {
+  with_server(() => {
+    ann = sign_up("ann")
+    (pipeline, model) = (pipeline_of(ann, "ann"), create_model(ann, 2))
+    expect ann.post("/logout", "").status() == 204
+    expect ann.get(model).status() == 401
+    expect pipeline.get(model).status() == 200
+
+    expect log_in("ann").delete("/me").status() == 204
+    expect pipeline.get(model).status() == 401
+
+    namesake = sign_up("ann")
+    expect namesake.get("/models").body == `{"models":[]}`
+    expect namesake.get(model).status() == 404
+    expect pipeline.get(model).status() == 401
   })
 }

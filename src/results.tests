@@ -1,6 +1,8 @@
 import tasks
 import server/scenarios { TestClient, kill }
-import ./scenes { await_fit, batch_d, create_model, pipeline_of, sign_up, upload, with_server }
+import ./scenes {
+  await_fit, batch_d, create_model, fit_batch, pipeline_of, sign_up, upload, with_server,
+}
 
 const query = `{"vectors":[[0.65,0.3,0.05],[0.1,0.1,0.1],[9,9,9]]}`
 
@@ -78,6 +80,20 @@ test "a reliability table compares each class's probabilities with its labels" w
       "1,900000,1000000,1,1,1000000,1000000",
       "2,0,99999,4,0,0,0",
       "2,900000,1000000,1,1,1000000,1000000",
+    ]
+  })
+}
+
+test "a rate that ends in half a millionth rounds up" with scenarios {
+  with_server(() => {
+    ann = sign_up("ann")
+    model = create_model(ann, 2)
+    _ = fit_batch(ann, model, List.filled_by(128, at => (List.filled(2, 0.5), min(at, 1))))
+    expect scenes.calibrate(ann, model, vector: "[0.5,0.5]").json_at("results.0")
+      == `{"probabilities":[7812,992188],"raw":[7813,992188]}`
+    expect ann.get("{model}/reliability.csv").body.lines()[1..] == [
+      "0,0,99999,128,1,7812,7813",
+      "1,900000,1000000,128,127,992188,992188",
     ]
   })
 }
