@@ -117,7 +117,10 @@ def noisy_samples(rng, count, classes, digits=17):
 
 def distinct_batches(rng, count, classes):
     """The bodies of `count` of the largest batches, held back. No two scores tie, which takes the
-    most memory to fit."""
+    most memory to fit.
+
+    Drawing every batch's scores would be slow, so one batch is drawn, with a `#` after each score's
+    last digit. Each body has its own number there, as three more digits."""
     labels = [rng.randrange(classes) for _ in range(250_000 // classes)]
     scores = lambda label: ",".join(f"{rng.gauss(c == label, 1):.11f}#" for c in range(classes))
     samples = ",".join(f'{{"scores":[{scores(label)}],"label":{label}}}' for label in labels)

@@ -1,20 +1,16 @@
 #!/usr/bin/env python3
 """Starts the server on data that was saved before replies showed a fit's floor.
 
-The archive is that build's data folder, without its reserved space. Ann uploaded 4 samples, pinned
-fit 1, uploaded 2 more, and set the floor to 1000. The answers here are the ones that build gave."""
+Ann uploaded 4 samples, pinned fit 1, uploaded 2 more, and set the floor to 1000. The answers here
+are the ones that build gave."""
 import os
 import sys
-import tarfile
 
-SUPPORT = os.path.join(os.path.dirname(os.path.abspath(__file__)), "support")
-sys.path.insert(0, SUPPORT)
-from service import Model, Server, call, send
+sys.path.insert(0, os.path.join(os.path.dirname(os.path.abspath(__file__)), "support"))
+from old_data import anns_models, answer, unpack
+from service import Server, send
 
-
-def answer(model, **naming):
-    reply = model.post("/calibrate", {"vectors": [[0.9, 0.1]], **naming})
-    return reply["floor"], reply["results"][0]["probabilities"]
+LOPSIDED = [0.9, 0.1]
 
 
 def table(model, query=""):
@@ -22,17 +18,14 @@ def table(model, query=""):
     return reply.headers["x-floor"], reply.read().decode().splitlines()[1:]
 
 
-with tarfile.open(os.path.join(SUPPORT, "pinned_before_floor.tar.gz")) as archive:
-    archive.extractall()
+unpack("pinned_before_floor")
 
 with Server() as server:
-    token = call("POST", "/login", {"name": "ann", "password": "a long password"})["token"]
-    [shown] = call("GET", "/models", token=token)["models"]
+    [shown], [model] = anns_models()
     assert (shown["status"], shown["floor"], shown["fit_floor"]) == ("ready", 1_000, 0)
 
-    model = Model(token, 2, shown["id"])
-    assert answer(model) == (0, [1_000_000, 0])
-    assert answer(model, fit=3) == (1_000, [400_200, 599_800])
+    assert answer(model, LOPSIDED) == (1, 0, [1_000_000, 0])
+    assert answer(model, LOPSIDED, fit=3) == (3, 1_000, [400_200, 599_800])
     assert model.get("/fits")["fits"] == [
         {"fit": 1, "samples": 4, "floor": 0},
         {"fit": 2, "samples": 6, "floor": 0},
