@@ -145,7 +145,7 @@ test "whatever fails during uploads and refits, a pinned fit's answers don't cha
   })
 }
 
-test "each fit gives its own answers while others pin_fit, unpin and refit" with scenarios {
+test "each fit gives its own answers while others pin, unpin and refit" with scenarios {
   with_server(() => {
     ann = sign_up("ann")
     model = create_model(ann, 2)

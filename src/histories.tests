@@ -103,7 +103,8 @@ fn expect_answers(client: TestClient, plain: PlainModel, named: Int?) {
 
   maps = columns.map(column => isotonic.fit(column))
   vectors: List<List<Int>> = List.filled_by(4, low => [low, (low + 1) % 4, 3 - low])
-  answer = client.post("{plain.path}/calibrate", json.encode(Query { vectors, fit: named }))
+  answer =
+    client.post("{plain.path}/calibrate", json.encode(VectorsToCalibrate { vectors, fit: named }))
   expect answer.int_at("fit") == fit and answer.int_at("fitted_samples") == samples.size
   expect answer.int_at("floor") == floor
   expect answer.json_at("results")
@@ -115,7 +116,7 @@ fn expect_answers(client: TestClient, plain: PlainModel, named: Int?) {
   expect download.body == sheet.take_text() and download.header("x-floor") == "{floor}"
 }
 
-data Query is json.Json { vectors: List<List<Int>>, fit: Int? }
+data VectorsToCalibrate is json.Json { vectors: List<List<Int>>, fit: Int? }
 
 // Requests that come during a fit may share the next, so a team waits before it does any more. The
 // fit still runs through a power cut, and the other team's requests.

@@ -141,7 +141,8 @@ pub data Column { observations: List<Observation> }
 
 pub fn Column.quota_used(self) -> Size { max(@observations.size, min_charged_samples) }
 
-// A map for each class and their reliability, made from the model's first `sample_count` samples.
+// A map for each class and their reliability. It's made from the oldest `sample_count` samples that
+// hadn't been withdrawn when it began, and stays the same if some of those are withdrawn later.
 pub data Fit {
   sample_count: Size,
   maps: List<IsotonicMap>,

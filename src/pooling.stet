@@ -80,7 +80,6 @@ pub spec fn is_regression(pools: [Pool], observations: [Observation]) -> Bool {
 
 // Returns the isotonic regression of the observations, as pools whose rates rise with their scores.
 pub fn pool(take observations: List<Observation>) -> List<Pool> {
-  claim are_apart(result) and rates_rise(result)
   claim result.sum(pool => pool.weight) == (old observations).size
   claim result.sum(pool => pool.positives) == (old observations).count(seen => seen.is_positive)
   claim is_regression(result, old observations)

@@ -17,14 +17,19 @@ pub fn add_routes(edit router: http.Router<Text>) {
   router.read("GET /models/:id/reliability.csv", download_reliability)
 }
 
-data Query is Json { vectors: List<List<Number>>, fit: json.RawJson? }
+data VectorsToCalibrate is Json { vectors: List<List<Number>>, fit: json.RawJson? }
 
 data Answer is Json { fit: Int, fitted_samples: Int, floor: Millionths, results: List<Calibrated> }
 
-fn calibrate(caller: SignedIn<Text>, request: Request, id: Str, query: Query) -> Answer {
-  named = query.fit.map(sent => whole_number.read("fit", sent.text()))
+fn calibrate(
+  caller: SignedIn<Text>,
+  request: Request,
+  id: Str,
+  body: VectorsToCalibrate,
+) -> Answer {
+  named = body.fit.map(sent => whole_number.read("fit", sent.text()))
   database.read(request, state => {
-    access.viewer_for(caller).read_fit(state, id, named, fit => answer_from(fit, query.vectors))
+    access.viewer_for(caller).read_fit(state, id, named, fit => answer_from(fit, body.vectors))
   })
 }
 
@@ -63,7 +68,7 @@ fn download_reliability(
   which: WhichFit,
 ) -> Response {
   named = which.fit.map(sent => whole_number.read("fit", sent))
-  (bins, number, sample_count, floor) = database.read(request, state => {
+  (reliability, number, sample_count, floor) = database.read(request, state => {
     viewer = access.viewer_for(caller)
     viewer.read_fit(
       state,
@@ -73,7 +78,7 @@ fn download_reliability(
     )
   })
 
-  sheets.download("reliability.csv", bins.to_sheet())
+  sheets.download("reliability.csv", reliability.to_sheet())
     .header("x-fit", "{number}")
     .header("x-fitted-samples", "{sample_count}")
     .header("x-floor", "{floor}")

@@ -4,7 +4,7 @@ import ./scenes {
   await_fit, batch_d, create_model, fit_batch, pipeline_of, sign_up, upload, with_server,
 }
 
-const query = `{"vectors":[[0.65,0.3,0.05],[0.1,0.1,0.1],[9,9,9]]}`
+const vectors_body = `{"vectors":[[0.65,0.3,0.05],[0.1,0.1,0.1],[9,9,9]]}`
 
 const answer = `{"fit":1,"fitted_samples":5,"floor":0,"results":[`
   + `{"probabilities":[571429,428571,0],"raw":[666667,500000,0]},`
@@ -22,10 +22,10 @@ test "a pipeline gets calibrated vectors, and the same ones after a crash" with 
   with_server(() => {
     pipeline = pipeline_of(sign_up("ann"), "ann")
     model = fitted_model(pipeline)
-    expect pipeline.post("{model}/calibrate", query).body == answer
+    expect pipeline.post("{model}/calibrate", vectors_body).body == answer
     kill()
     scenarios.start([])
-    expect pipeline.post("{model}/calibrate", query).body == answer
+    expect pipeline.post("{model}/calibrate", vectors_body).body == answer
   })
 }
 
@@ -42,7 +42,7 @@ test "the answer doesn't depend on how samples were batched or ordered" with sce
 
     // How many fits it took depends on how the uploads overlapped.
     latest = ann.get(model).int_at("latest_fit")
-    expect ann.post("{model}/calibrate", query).body
+    expect ann.post("{model}/calibrate", vectors_body).body
       == answer.replace(`"fit":1`, "\"fit\":{latest}")
   })
 }
@@ -50,9 +50,9 @@ test "the answer doesn't depend on how samples were batched or ordered" with sce
 test "calibrating needs a fit of the team's own, and a score for each class" with scenarios {
   with_server(() => {
     ann = sign_up("ann")
-    expect ann.post("{create_model(ann, 3)}/calibrate", query).status() == 409
+    expect ann.post("{create_model(ann, 3)}/calibrate", vectors_body).status() == 409
     model = fitted_model(ann)
-    expect sign_up("bo").post("{model}/calibrate", query).status() == 404
+    expect sign_up("bo").post("{model}/calibrate", vectors_body).status() == 404
     expect ann.post("{model}/calibrate", `{"vectors":[[1,2,3],[1,2]]}`).status() == 400
     expect ann.post("{model}/calibrate", `{"vectors":[[1,2,1e999]]}`).status() == 400
     expect ann.post("{model}/calibrate", `{"vectors":[]}`).int_at("results.size") == 0
