@@ -45,8 +45,12 @@ pub fn hold_back(team: TestClient, model: Str, samples: [(List<F64>, Int)]) -> R
   team.post("{model}/batches", `{"samples":` + samples_json(samples) + `,"refit":false}`)
 }
 
+pub fn is_ready(team: TestClient, model: Str) -> Bool {
+  team.get(model).text_at("status") == "ready"
+}
+
 pub fn await_fit(team: TestClient, model: Str) {
-  expect becomes_true(15m, () => team.get(model).text_at("status") == "ready")
+  expect becomes_true(15m, () => is_ready(team, model))
 }
 
 // Uploads a batch, and waits until it's fitted.

@@ -48,11 +48,12 @@ pub data Tallied { part: reliability.Table, sample_count: Size, end: Int }
 pub locked port TallyPieces = work_queue.Queue<TallyPiece, Tallied>
 
 pub fn start(edit router: http.Router<Text>) {
-  router.background(() => run_workers(ClassPieces, fit_classes))
-  router.background(() => run_workers(TallyPieces, tally))
+  router.background(() => run(ClassPieces, fit_classes))
+  router.background(() => run(TallyPieces, tally))
 }
 
-fn run_workers<Piece: Copy + Owned, Done: Copy + Owned>(
+// This and the two kinds of work are public for the tests' stand-in server.
+pub fn run<Piece: Copy + Owned, Done: Copy + Owned>(
   queue: port work_queue.Queue<Piece, Done>,
   work: concurrent fn(Piece) -> Done fails error.Error,
 ) {
@@ -86,7 +87,7 @@ pub fn fit(source: Source, piece_size: Size) -> Fit {
   }
 }
 
-fn fit_classes(piece: ClassPiece) -> List<IsotonicMap> {
+pub fn fit_classes(piece: ClassPiece) -> List<IsotonicMap> {
   ClassPiece { source, first, end } = piece
   var columns = List<List<Observation>>()
   for class in first..end {
@@ -98,7 +99,7 @@ fn fit_classes(piece: ClassPiece) -> List<IsotonicMap> {
   cores.compute(() => columns.map(column => isotonic.fit(column))) else fail stopped()
 }
 
-fn tally(piece: TallyPiece) -> Tallied {
+pub fn tally(piece: TallyPiece) -> Tallied {
   TallyPiece { source, maps, first, count } = piece
   var columns = List<List<Observation>>(), end = first
   for class in 0..source.class_count {
