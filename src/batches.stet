@@ -40,7 +40,10 @@ fn upload(caller: SignedIn<Text>, request: Request, id: Str, batch: Batch) -> Re
     number = model.uploaded_count() + 1
     store_columns(edit state, viewer, id, model, columns, batch.samples.size)
     model.add_batch(batch.samples.size)
-    if batch.refit { refits.request(edit tx, id, edit model) }
+    if batch.refit {
+      refits.edit_with_job(edit tx, id, edit model, it => it.request_fit())
+    }
+
     state.models.put(viewer.key(id), viewer.own(model))
     cleanup.make_room(edit state, edit tx, columns.sum(column => column.quota_used()))
     Created(Receipt { batch: number, added: batch.samples.size, samples: model.sample_count })
@@ -153,8 +156,8 @@ fn withdraw(caller: SignedIn<Text>, request: Request, id: Str, batch: Str) -> Re
     number = named else fail no_batch()
     if number < 1 { fail no_batch() }
     size = column_size(state, viewer, id, 0, number - 1) else fail no_batch()
-    refits.ensure_job(edit tx, id, model)
-    model.withdraw_batch(size)
+    refits.hurry_if_fitting(edit tx, model)
+    refits.edit_with_job(edit tx, id, edit model, it => it.withdraw_batch(size))
     remove_columns(edit state, viewer, id, model.class_count, number - 1, size)
     state.models.put(viewer.key(id), viewer.own(model))
     http.empty(204)

@@ -95,6 +95,13 @@ pub fn Model.add_batch(edit self, size: Size) {
   @quota_used += max(size, min_charged_samples) * @class_count
 }
 
+// Asks for a fit of all the samples so far, including any that were held back.
+pub fn Model.request_fit(edit self) {
+  claim identical(self, Model { ..old self, requested_count: old @sample_count })
+
+  @requested_count = @sample_count
+}
+
 // Takes a batch out of the counts, and asks for a fit of the rest.
 pub fn Model.withdraw_batch(edit self, size: Size) {
   require 1 <= size <= @sample_count
@@ -118,7 +125,8 @@ pub fn Model.withdraw_batch(edit self, size: Size) {
   @quota_used -= max(size, min_charged_samples) * @class_count
 }
 
-// A fit keeps the floor that it was made with, so a model that has one needs another.
+// A fit keeps the floor that it was made with, so a model that has one needs another. That one
+// takes no samples that are being held back.
 pub fn Model.set_floor(edit self, floor: Int) {
   claim succeeds == (0 <= floor and floor * @class_count <= 1_000_000)
   claim if succeeds { @floor == floor }

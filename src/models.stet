@@ -106,8 +106,8 @@ fn refit(caller: SignedIn<Text>, request: Request, id: Str) -> Response {
       fail error.conflict("this model has no samples", code: "no_samples")
     }
 
-    if model.is_fitting() { refits.hurry(edit tx) }
-    refits.request(edit tx, id, edit model)
+    refits.hurry_if_fitting(edit tx, model)
+    refits.edit_with_job(edit tx, id, edit model, it => it.request_fit())
     state.models.put(viewer.key(id), viewer.own(model))
     Accepted(view(state, viewer, id, model, failed)).respond()
   })
@@ -120,7 +120,7 @@ fn set_floor(caller: SignedIn<Text>, request: Request, id: Str, new: NewFloor) -
   database.write(request, caller, (state, tx) => {
     viewer = access.writer_for(tx)
     var model = viewer.model(state, id)
-    refits.request_floor(edit tx, id, edit model, new.floor)
+    refits.edit_with_job(edit tx, id, edit model, it => it.set_floor(new.floor))
     state.models.put(viewer.key(id), viewer.own(model))
     http.json_of(200, view(state, viewer, id, model, failed))
   })

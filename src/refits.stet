@@ -45,41 +45,32 @@ pub fn start(edit router: http.Router<Text>, piece_size: Size = workers.usual_pi
   )
 }
 
-// Asks for a fit of all the model's samples. The caller saves `model` in the same change.
-pub fn request(edit tx: Tx, id: Str, edit model: Model) {
-  claim identical(model, Model { ..old model, requested_count: (old model).sample_count })
-
+// Edits a model in a way that may leave it needing a fit, and sees that it then has one job. A job
+// that it had already is followed by another if need be. The caller saves `model` in the same
+// change.
+pub inline fn edit_with_job(
+  edit tx: Tx,
+  id: Str,
+  edit model: Model,
+  change: fn(edit Model) fails error.Error,
+) {
   has_job = model.is_fitting()
-  model.requested_count = model.sample_count
+  change(edit model)
   if model.is_fitting() and not has_job { add_job(edit tx, id) }
 }
 
-// Sets the floor, and asks for a fit with it if the model needs one. That takes no samples that are
-// being held back. The caller saves `model` in the same change.
-pub fn request_floor(edit tx: Tx, id: Str, edit model: Model, floor: Int) {
-  has_job = model.is_fitting()
-  model.set_floor(floor)
-  if model.is_fitting() and not has_job { add_job(edit tx, id) }
-}
-
-// For a model that's about to lose a batch in this change. A job that it already has gives up its
-// fit, and is followed by another.
-pub fn ensure_job(edit tx: Tx, id: Str, model: Model) {
-  claim tx.user_id == old tx.user_id
-
-  if model.is_fitting() { hurry(edit tx) } else { add_job(edit tx, id) }
-}
-
-// Has the team's failed fits tried again now. The queue may then forget that they've failed, so an
-// upload or a new floor mustn't call this.
-pub fn hurry(edit tx: Tx) {
+// If this model's fit hasn't come yet, has all of its team's failed fits tried again now. The queue
+// may then forget that they've failed, so an upload or a new floor mustn't call this.
+pub fn hurry_if_fitting(edit tx: Tx, model: Model) {
   claim tx.user_id == old tx.user_id
 
   team = copy tx.user_id
-  Refits {}.retry_now_for(edit tx, team)
+  if model.is_fitting() { Refits {}.retry_now_for(edit tx, team) }
 }
 
 fn add_job(edit tx: Tx, id: Str) {
+  claim tx.user_id == old tx.user_id
+
   team = copy tx.user_id
   Refits {}.add(edit tx, team, Refit { team, model: id })
 }
