@@ -52,6 +52,11 @@ pub fn Viewer.model(self, state: State, id: Str) -> Model {
   copy @open(error.found(state.models.get(@key(id))))
 }
 
+// The same, where it's no error for the model to be gone.
+pub fn Viewer.find_model(self, state: State, key: (Text, Text)) -> Model? {
+  copy @open(try state.models.get(key))
+}
+
 // The number of the model's fit that's in memory.
 pub fn Viewer.fit_in_memory(self, state: State, key: (Text, Text)) -> Int? {
   state.fits.read(key, stored => @open(stored).number)

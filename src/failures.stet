@@ -5,7 +5,7 @@
 import system
 import server/store
 import ./access { Viewer }
-import ./model { Model }
+import ./model { Model, Refit }
 import ./refits { Refits }
 import ./state { database }
 
@@ -25,7 +25,18 @@ pub fn LastTryByTeam.put(edit self, team: Str, take ended: EndedTry) { @tries[te
 
 pub fn LastTryByTeam.get(self, team: Str) -> EndedTry? { copy @tries.get(team) }
 
-pub type Failures { failed_models: List<Text>, old_try: EndedTry? }
+pub fn note_end_of_try(refit: Refit, model: Model) {
+  LastTries.put(refit.team, EndedTry { id: refit.model, model, at: Clock.monotonic() })
+}
+
+pub type Failures {
+  // The models whose failed tries the queue has saved.
+  failed_models: List<Text>,
+
+  // The team's last try, if it ended `time_to_save` ago or more. Unless its model has moved on
+  // since, it failed or the store won't take its fit.
+  try_past_save_time: EndedTry?,
+}
 
 // A change can't call this, so a route does before it writes.
 pub fn of_team(viewer: Viewer) -> Failures {
@@ -36,16 +47,16 @@ pub fn of_team(viewer: Viewer) -> Failures {
   })
 
   last = LastTries.get(team)
-  is_old = last is some(ended) and Clock.monotonic() - ended.at >= time_to_save
-  Failures { failed_models, old_try: if is_old { last } else { none } }
+  has_had_time = last is some(ended) and Clock.monotonic() - ended.at >= time_to_save
+  Failures { failed_models, try_past_save_time: if has_had_time { last } else { none } }
 }
 
 pub fn Failures.has(self, id: Str, model: Model) -> Bool {
   // The try's fit hasn't been saved, or abandoned for a withdrawal.
-  is_unsaved = @old_try is some(ended)
+  is_unsaved = @try_past_save_time is some(ended)
     and ended.id == id
     and ended.model.fits.latest == model.fits.latest
-    and ended.model.withdrawn_count == model.withdrawn_count
+    and not model.has_withdrawal_since(ended.model.withdrawn_count)
 
   // Its fit may have finished since these were read.
   model.is_fitting() and (@failed_models.has(id) or is_unsaved)

@@ -66,6 +66,12 @@ pub fn Model.is_fitting(self) -> Bool {
 // This is also the number that the next sample gets.
 pub fn Model.uploaded_count(self) -> Int { @sample_count + @withdrawn_count }
 
+// Whether a batch has been withdrawn since the model had this `withdrawn_count`. If so, a fit that
+// began then is abandoned, since it may have read that batch.
+pub fn Model.has_withdrawal_since(self, withdrawn_count: Size) -> Bool {
+  @withdrawn_count != withdrawn_count
+}
+
 pub type Status = unfitted | fitting | ready
 
 pub fn Model.status(self) -> Status {

@@ -6,7 +6,7 @@ import server/jobs
 import server/rules
 import server/saved_state { Operator, Tx }
 import ./access
-import ./failures { EndedTry, LastTries }
+import ./failures
 import ./kept_fits
 import ./model { Fit, Model, Refit }
 import ./state { State, database }
@@ -75,34 +75,23 @@ fn add_job(edit tx: Tx, id: Str) {
   Refits {}.add(edit tx, team, Refit { team, model: id })
 }
 
-// Returns none if the model is deleted or a batch is withdrawn meanwhile.
+type Outcome = made(Fit) | failed(error.Error)
+
+// One try at a job. Returns none if its fit is abandoned, which isn't a failure.
 fn run(job: jobs.Job<Refit>, piece_size: Size) -> Fit? {
-  {
-    (viewer, id) = (access.fitter_for(job), job.value.model)
-    model = viewer.model(database.state(), id)
-    source = Source {
-      job,
-      class_count: model.class_count,
-      sample_count: model.requested_count,
-      withdrawn_count: model.withdrawn_count,
-      floor: model.floor,
-    }
+  viewer = access.fitter_for(job)
+  model = try viewer.find_model(database.state(), viewer.key(job.value.model))
+  source = Source(job, model)
+  outcome = Outcome.made(try workers.fit(source, piece_size)) catch e { Outcome.failed(e) }
 
-    made = workers.fit(source, piece_size) catch e {
-      if viewer.model(database.state(), id).withdrawn_count != model.withdrawn_count { return none }
-      note_end(job.value, model)
-      fail e
-    }
+  // The next try is of other samples, so it shouldn't wait on account of this one.
+  if outcome is :failed(_) and source.is_abandoned(database.state()) { return none }
 
-    note_end(job.value, model)
-    some(made)
-  } catch error.Error { status: 404, .. } {
-    none
+  failures.note_end_of_try(job.value, model)
+  match take outcome {
+    :made(fit) => fit
+    :failed(e) => fail e
   }
-}
-
-fn note_end(refit: Refit, model: Model) {
-  LastTries.put(refit.team, EndedTry { id: refit.model, model, at: Clock.monotonic() })
 }
 
 // All of a fit's maps take effect together.
@@ -111,10 +100,10 @@ fn save(edit state: State, edit tx: Tx, operator: Operator, refit: Refit, made: 
 
   tx.act_for(operator, refit.team)
   viewer = access.writer_for(tx)
-  withdrawn_count = viewer.model(state, refit.model).withdrawn_count
+  model = viewer.model(state, refit.model)
 
   // A batch may have been withdrawn after the fit's last read.
-  if made is some(fit) and fit.withdrawn_count == withdrawn_count {
+  if made is some(fit) and not model.has_withdrawal_since(fit.withdrawn_count) {
     kept_fits.add(edit state, viewer, refit.model, fit)
   }
 

@@ -49,7 +49,7 @@ pub fn TroubleByModel.tries(self, model: Str) -> List<Moment> { copy @starts.get
 
 fn path_of(source: workers.Source) -> Text { "/models/{source.job.value.model}" }
 
-fn fit_classes(piece: ClassPiece) -> List<IsotonicMap> {
+fn fit_classes(piece: ClassPiece) -> List<IsotonicMap>? {
   model = path_of(piece.source)
   Troubles.add_start(model, Clock.now())
   match Troubles.of(model) {
@@ -66,12 +66,12 @@ fn fit_classes(piece: ClassPiece) -> List<IsotonicMap> {
   workers.fit_classes(piece)
 }
 
-fn tally(piece: TallyPiece) -> Tallied {
+fn tally(piece: TallyPiece) -> Tallied? {
   trouble = Troubles.of(path_of(piece.source))
 
   // Some of the minute comes after the reads, so that a change can come just before the save.
   if trouble is some(:slow) { _ = Timer.sleep(45s) }
-  var tallied = workers.tally(piece)
+  var tallied = try workers.tally(piece)
   if trouble is some(:slow) { _ = Timer.sleep(15s) }
   if trouble is some(:miscount) { tallied.part = reliability.Table(piece.source.class_count) }
   tallied

@@ -14,7 +14,7 @@ import server/work_queue
 import ./access
 import ./isotonic { IsotonicMap }
 import ./millionths { Millionths }
-import ./model { Fit, Refit }
+import ./model { Fit, Model, Refit }
 import ./pooling { Observation }
 import ./reliability
 import ./state { State, database }
@@ -28,8 +28,8 @@ const samples_per_read = 10_000
 // About how many scores a piece has. It has more where one class or one batch does.
 pub const usual_piece_size = 100_000
 
-// The first `sample_count` samples of a job's model. Those don't change while its
-// `withdrawn_count` stays the same, so each piece of a fit can read the latest State.
+// The oldest `sample_count` samples that a job's model has. Those don't change unless the fit is
+// abandoned, so each piece of it can read the latest State.
 pub data Source {
   job: jobs.Job<Refit>,
   class_count: Size,
@@ -38,14 +38,33 @@ pub data Source {
   floor: Millionths,  // the model's, when the fit began
 }
 
+// The samples that the team has asked to have fitted, as a try at the job begins.
+pub fn Source.new(job: jobs.Job<Refit>, model: Model) -> Source {
+  Source {
+    job,
+    class_count: model.class_count,
+    sample_count: model.requested_count,
+    withdrawn_count: model.withdrawn_count,
+    floor: model.floor,
+  }
+}
+
+// A fit is abandoned once its model is deleted or loses a batch. Each function below that returns
+// an optional then returns none.
+pub fn Source.is_abandoned(self, state: State) -> Bool {
+  viewer = access.fitter_for(@job)
+  model = viewer.find_model(state, viewer.key(@job.value.model)) else return true
+  model.has_withdrawal_since(@withdrawn_count)
+}
+
 // Fits the maps of the classes `first..end`.
 pub data ClassPiece { source: Source, first: Int, end: Int }
-pub locked port ClassPieces = work_queue.Queue<ClassPiece, List<IsotonicMap>>
+pub locked port ClassPieces = work_queue.Queue<ClassPiece, List<IsotonicMap>?>
 
 // Tallies the reliability of whole batches from the sample number `first` on, until it has `count`.
 pub data TallyPiece { source: Source, maps: Frozen<List<IsotonicMap>>, first: Int, count: Int }
 pub data Tallied { part: reliability.Table, sample_count: Size, end: Int }
-pub locked port TallyPieces = work_queue.Queue<TallyPiece, Tallied>
+pub locked port TallyPieces = work_queue.Queue<TallyPiece, Tallied?>
 
 pub fn start(edit router: http.Router<Text>) {
   router.background(() => run(ClassPieces, fit_classes))
@@ -60,19 +79,19 @@ pub fn run<Piece: Copy + Owned, Done: Copy + Owned>(
   tasks.each_index(worker_count, _ => work_queue.worker(queue, work))
 }
 
-// Fails with 404 if the model is deleted or a batch is withdrawn meanwhile.
-pub fn fit(source: Source, piece_size: Size) -> Fit {
+pub fn fit(source: Source, piece_size: Size) -> Fit? {
   var maps = List<IsotonicMap>()
   while maps.size < source.class_count {
     end = min(maps.size + max(piece_size / source.sample_count, 1), source.class_count)
-    maps.append(work_queue.call(ClassPieces, ClassPiece { source, first: maps.size, end }))
+    maps.append(try work_queue.call(ClassPieces, ClassPiece { source, first: maps.size, end }))
   }
 
   shared_maps = Frozen.of(maps)
   var whole = reliability.Table(source.class_count), first = 0, left = source.sample_count
   while left > 0 {
     count = min(max(piece_size / source.class_count, 1), left)
-    tallied = work_queue.call(TallyPieces, TallyPiece { source, maps: shared_maps, first, count })
+    tallied =
+      try work_queue.call(TallyPieces, TallyPiece { source, maps: shared_maps, first, count })
     whole.add(tallied.part)
     first = tallied.end
     left -= tallied.sample_count
@@ -87,23 +106,24 @@ pub fn fit(source: Source, piece_size: Size) -> Fit {
   }
 }
 
-pub fn fit_classes(piece: ClassPiece) -> List<IsotonicMap> {
+pub fn fit_classes(piece: ClassPiece) -> List<IsotonicMap>? {
   ClassPiece { source, first, end } = piece
   var columns = List<List<Observation>>()
   for class in first..end {
-    column = source.read(class, 0, source.sample_count).observations
-    if column.size != source.sample_count { panic("a refit ends where a batch does") }
-    columns.push(column)
+    stretch = try source.read(class, 0, source.sample_count)
+    if stretch.observations.size != source.sample_count { panic("a refit ends where a batch does") }
+    columns.push(take stretch.observations)
   }
 
-  cores.compute(() => columns.map(column => isotonic.fit(column))) else fail stopped()
+  maps = cores.compute(() => columns.map(column => isotonic.fit(column))) else fail stopped()
+  maps
 }
 
-pub fn tally(piece: TallyPiece) -> Tallied {
+pub fn tally(piece: TallyPiece) -> Tallied? {
   TallyPiece { source, maps, first, count } = piece
   var columns = List<List<Observation>>(), end = first
   for class in 0..source.class_count {
-    stretch = source.read(class, first, count)
+    stretch = try source.read(class, first, count)
     end = stretch.end
     columns.push(take stretch.observations)
   }
@@ -116,11 +136,12 @@ pub fn tally(piece: TallyPiece) -> Tallied {
 data Stretch { observations: List<Observation> = [], end: Int }
 
 // Reads whole batches from the sample number `first` on, until it has at least `count` samples.
-fn Source.read(self, class: Int, first: Int, count: Int) -> Stretch {
+fn Source.read(self, class: Int, first: Int, count: Int) -> Stretch? {
   var stretch = Stretch { end: first }
   while stretch.observations.size < count {
     (next, wanted) = (stretch.end, min(count - stretch.observations.size, samples_per_read))
-    more = store.read_state(database.state(), state => @read_batches(state, class, next, wanted))
+    more =
+      try store.read_state(database.state(), state => @read_batches(state, class, next, wanted))
     stretch.end = more.end
     stretch.observations.append(take more.observations)
     if not tasks.yield_now() { fail stopped() }
@@ -130,11 +151,10 @@ fn Source.read(self, class: Int, first: Int, count: Int) -> Stretch {
 }
 
 // The same, from one version of the State and without a pause.
-fn Source.read_batches(self, state: State, class: Int, first: Int, count: Int) -> Stretch {
-  (viewer, id) = (access.fitter_for(@job), @job.value.model)
-  model = viewer.model(state, id)  // A deleted model may have lost some of its columns.
-  if model.withdrawn_count != @withdrawn_count { fail error.not_found("a batch was withdrawn") }
+fn Source.read_batches(self, state: State, class: Int, first: Int, count: Int) -> Stretch? {
+  if @is_abandoned(state) { return none }
 
+  (viewer, id) = (access.fitter_for(@job), @job.value.model)
   var stretch = Stretch { end: first }
   while stretch.observations.size < count {
     key: (Text, Text, Int, Int) = (viewer.team(), id, class, stretch.end)
