@@ -38,7 +38,7 @@ pub type Failures {
   try_past_save_time: EndedTry?,
 }
 
-// A change can't call this, so a route does before it writes.
+// A change can't call this, so views.stet does before it begins one.
 pub fn of_team(viewer: Viewer) -> Failures {
   team = viewer.team()
   failed_models = store.read_state(database.jobs(), saved => {

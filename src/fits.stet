@@ -3,10 +3,9 @@ import json { Json }
 import server/http { Request, Response, SignedIn }
 import server/verbs { Verbs }
 import ./access
-import ./failures
 import ./kept_fits
-import ./models
 import ./state { database }
+import ./views
 import ./whole_number
 
 pub fn add_routes(edit router: http.Router<Text>) {
@@ -37,27 +36,16 @@ data Pin is Json { fit: json.RawJson }
 
 fn pin(caller: SignedIn<Text>, request: Request, id: Str, wanted: Pin) -> Response {
   number = whole_number.read("fit", wanted.fit.text())
-  failed = failures.of_team(access.viewer_for(caller))
-  database.write(request, caller, (state, tx) => {
-    viewer = access.writer_for(tx)
-    var model = viewer.model(state, id)
-    was = model.fits
-    if not model.fits.pin(number) { fail access.no_fit() }
-    kept_fits.follow_pin(edit state, viewer, id, was, model.fits)
-    state.models.put(viewer.key(id), viewer.own(model))
-    http.json_of(200, models.view(state, viewer, id, model, failed))
-  })
+  set_pin(caller, request, id, number)
 }
 
 fn unpin(caller: SignedIn<Text>, request: Request, id: Str) -> Response {
-  failed = failures.of_team(access.viewer_for(caller))
-  database.write(request, caller, (state, tx) => {
-    viewer = access.writer_for(tx)
-    var model = viewer.model(state, id)
-    was = model.fits
-    model.fits.unpin()
-    kept_fits.follow_pin(edit state, viewer, id, was, model.fits)
-    state.models.put(viewer.key(id), viewer.own(model))
-    http.json_of(200, models.view(state, viewer, id, model, failed))
+  set_pin(caller, request, id, none)
+}
+
+fn set_pin(caller: SignedIn<Text>, request: Request, id: Str, number: Int?) -> Response {
+  views.after_change(caller, request, 200, (state, tx) => {
+    kept_fits.set_pin(edit state, access.writer_for(tx), id, number)
+    id
   })
 }

@@ -32,17 +32,30 @@ pub fn add(edit state: State, viewer: Viewer, id: Str, take fit: Fit) {
   state.models.put(viewer.key(id), viewer.own(model))
 }
 
-// Moves and drops the model's fits, after one has been pinned or unpinned.
-pub fn follow_pin(edit state: State, viewer: Viewer, id: Str, was: FitNumbers, now: FitNumbers) {
+// Pins that fit, or unpins if there's none.
+pub fn set_pin(edit state: State, viewer: Viewer, id: Str, wanted: Int?) {
+  claim if succeeds { fit_rules.moves_only_pin(viewer, old state, state, id) }
+  claim fit_rules.changes_no_kept_fit(viewer, old state, state)
+  claim fit_rules.saves_only_kept_fits(viewer, old state, state)
+  claim fit_rules.removes_dropped_fits(viewer, old state, state)
+
+  var model = viewer.model(state, id)
+  was = model.fits
+  match wanted {
+    some(number) => if not model.fits.pin(number) { fail access.no_fit() }
+    none => model.fits.unpin()
+  }
+
   check_in_use(state, viewer, id, was)
-  if now.in_use() is some(number) and was.in_use() != number {
+  if model.fits.in_use() is some(number) and was.in_use() != number {
     spare = state.spare_fits.get((viewer.team(), id, number)) else panic("a kept fit is stored")
     if viewer.open(spare).number != number { panic("a spare fit is under its own number") }
     state.spare_fits.remove((viewer.team(), id, number))
     put_in_use(edit state, viewer, id, spare)
   }
 
-  remove_dropped(edit state, viewer, id, was, now)
+  remove_dropped(edit state, viewer, id, was, model.fits)
+  state.models.put(viewer.key(id), viewer.own(model))
 }
 
 fn check_in_use(state: State, viewer: Viewer, id: Str, numbers: FitNumbers) {

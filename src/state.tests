@@ -349,9 +349,7 @@ test "only kept fits are stored" {
 }
 
 fn pin(edit state: State, number: Int) {
-  was = anns_model(state).fits
-  edit_model(edit state, model => { expect model.fits.pin(number) })
-  kept_fits.follow_pin(edit state, ann(), "0", was, anns_model(state).fits)
+  kept_fits.set_pin(edit state, ann(), "0", number) catch _ { panic("that fit is kept") }
 }
 
 test "a pinned fit is the one in memory" {

@@ -1,5 +1,5 @@
-// What saving a fit does to the stored rows. Its edits are too much to follow in the proof of the
-// store's rules, so `kept_fits.add` claims these, and that proof goes on from them.
+// What saving or pinning a fit does to the stored rows. Those edits are too much to follow in the
+// proof of the store's rules, so kept_fits.stet claims these, and that proof goes on from them.
 part of fit_rules
 
 pub spec fn changes_no_kept_fit(viewer: Viewer, before: State, after: State) -> Bool {
@@ -77,4 +77,21 @@ pub spec fn adds_fit(viewer: Viewer, before: State, after: State, id: Str, fit: 
     and identical(viewer.open(latest), Fit { ..fit, number: now.fits.latest })
     and used.owner == viewer.team()
     and now.fits.in_use() == viewer.open(used).number
+}
+
+// The model `id` has changed only in its pins, and the fit in memory is the one that it now uses.
+pub spec fn moves_only_pin(viewer: Viewer, before: State, after: State, id: Str) -> Bool {
+  key: (Text, Text) = (viewer.team(), id)
+  was = model_row(viewer, before, key) else return false
+  now = model_row(viewer, after, key) else return false
+  has_fit_in_use = match after.fits.row(key) {
+    some(used) => used.owner == viewer.team() and now.fits.in_use() == viewer.open(used).number
+    none => now.fits.in_use() is none
+  }
+
+  after.models.differs_only_at(before.models, key)
+    and (identical(after.fits, before.fits) or after.fits.differs_only_at(before.fits, key))
+    and identical(now, Model { ..was, fits: now.fits })
+    and now.fits.latest == was.fits.latest
+    and has_fit_in_use
 }
