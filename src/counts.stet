@@ -2,17 +2,15 @@
 // change, by the viewer's team. Together they keep each class's columns a chain of the model's
 // `sample_count` samples, with no overlap, and gaps only where a batch was withdrawn. That chain is
 // what a fit reads.
-import server/private_rows { Private }
 import ./access { Viewer }
-import ./model { Model, scores_in }
+import ./model { scores_in }
+import ./model_changes { earlier_version }
 import ./state { State }
 
 // A model keeps its classes, and its samples unless they're withdrawn, and when it gains samples,
 // every class gets a column.
 pub inline fn samples_are_stored(viewer: Viewer, before: State, after: State) -> Bool {
-  after.models.all_changes(before.models, ((team, id), old_row, row) => {
-    model = viewer.open(row else return true)
-    was = earlier_version(viewer, old_row, model)
+  model_changes.all(viewer, before, after, ((team, id), was, model) => {
     if model.class_count != was.class_count
         or model.uploaded_count() < was.uploaded_count()
         or model.withdrawn_count < was.withdrawn_count {
@@ -29,7 +27,7 @@ pub inline fn samples_are_stored(viewer: Viewer, before: State, after: State) ->
 pub inline fn columns_are_counted(viewer: Viewer, before: State, after: State) -> Bool {
   after.columns.all_changes(before.columns, ((team, id, class, first), _, row) => {
     size = viewer.open(row else return true).observations.size
-    model = model_at(viewer, after, (team, id)) else return false
+    model = viewer.find_model(after, (team, id)) else return false
     was = earlier_version(viewer, before.models.get((team, id)), model)
     0 <= class < model.class_count
       and size >= 1
@@ -41,9 +39,7 @@ pub inline fn columns_are_counted(viewer: Viewer, before: State, after: State) -
 // A model loses columns only in a withdrawal, which takes one batch from every class, and counts
 // just that batch's samples as withdrawn.
 pub inline fn withdrawals_are_whole(viewer: Viewer, before: State, after: State) -> Bool {
-  takes_one_batch = after.models.all_changes(before.models, ((team, id), old_row, row) => {
-    model = viewer.open(row else return true)
-    was = earlier_version(viewer, old_row, model)
+  takes_one_batch = model_changes.all(viewer, before, after, ((team, id), was, model) => {
     model.withdrawn_count == was.withdrawn_count
       or (model.uploaded_count() == was.uploaded_count()
         and after.columns.count_under((team, id, 0))
@@ -53,7 +49,7 @@ pub inline fn withdrawals_are_whole(viewer: Viewer, before: State, after: State)
   takes_one_batch
     and after.columns.all_changes(before.columns, ((team, id, class, first), old_row, _) => {
       size = viewer.open(old_row else return true).observations.size
-      model = model_at(viewer, after, (team, id)) else return true
+      model = viewer.find_model(after, (team, id)) else return true
       was = earlier_version(viewer, before.models.get((team, id)), model)
       if size != model.withdrawn_count - was.withdrawn_count { return false }
       if class == 0 {
@@ -66,9 +62,7 @@ pub inline fn withdrawals_are_whole(viewer: Viewer, before: State, after: State)
 
 // A withdrawal gives back no more than its batch was charged.
 pub inline fn scores_are_charged(viewer: Viewer, before: State, after: State) -> Bool {
-  after.models.all_changes(before.models, (_, old_row, row) => {
-    model = viewer.open(row else return true)
-    was = earlier_version(viewer, old_row, model)
+  model_changes.all(viewer, before, after, (_, was, model) => {
     withdrawn = model.withdrawn_count - was.withdrawn_count
     if withdrawn > 0 {
       return was.quota_used - model.quota_used
@@ -95,26 +89,7 @@ pub inline fn deleted_samples_go_first(viewer: Viewer, before: State, after: Sta
 
 // A refit is asked of all the samples so far, so it ends where a batch does.
 pub inline fn requests_are_whole(viewer: Viewer, before: State, after: State) -> Bool {
-  after.models.all_changes(before.models, (_, old_row, row) => {
-    model = viewer.open(row else return true)
-    was = earlier_version(viewer, old_row, model)
+  model_changes.all(viewer, before, after, (_, was, model) => {
     model.requested_count == was.requested_count or model.requested_count == model.sample_count
   })
-}
-
-pub fn model_at(viewer: Viewer, state: State, key: (Text, Text)) -> Model? {
-  copy viewer.open(try state.models.get(key))
-}
-
-// The model as it was before the change. A new one is compared with an empty one.
-pub fn earlier_version(viewer: Viewer, old_row: Private<Model>?, model: Model) -> Model {
-  match old_row {
-    some(stored) => copy viewer.open(stored)
-    none => Model {
-      name: model.name,
-      class_count: model.class_count,
-      floor: 0,
-      has_new_floor: false,
-    }
-  }
 }

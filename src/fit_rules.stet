@@ -5,18 +5,16 @@ part proofs/fit_rules
 
 import server/private_rows { Private }
 import ./access { Viewer }
-import ./counts { earlier_version, model_at }
 import ./fit_numbers { FitNumbers }
 import ./millionths { one }
 import ./model { Fit, Model }
+import ./model_changes { earlier_version }
 import ./state { State }
 
 // A model's `fitted_count` is its latest fit's count, and the fit in memory is the one in use. A
 // new fit began after the model's last withdrawal, and leaves it fitting if it has another floor.
 pub inline fn fits_match_models(viewer: Viewer, before: State, after: State) -> Bool {
-  models_match = after.models.all_changes(before.models, (key, old_row, row) => {
-    model = viewer.open(row else return true)
-    was = earlier_version(viewer, old_row, model)
+  models_match = model_changes.all(viewer, before, after, (key, was, model) => {
     counts_match = if model.fits.latest == was.fits.latest {
       model.fitted_count == was.fitted_count
     } else {
@@ -36,7 +34,7 @@ pub inline fn fits_match_models(viewer: Viewer, before: State, after: State) -> 
 }
 
 fn uses_right_fit(viewer: Viewer, state: State, key: (Text, Text)) -> Bool {
-  viewer.fit_in_memory(state, key) == model_at(viewer, state, key)?.fits.in_use()
+  viewer.fit_in_memory(state, key) == viewer.find_model(state, key)?.fits.in_use()
 }
 
 // A fit may move between the two tables, but its number finds the same fit while it's kept.
@@ -54,7 +52,7 @@ pub inline fn kept_fits_stay(viewer: Viewer, before: State, after: State) -> Boo
 fn stays(viewer: Viewer, before: State, after: State, key: (Text, Text), number: Int) -> Bool {
   claim if changes_no_kept_fit(viewer, before, after) or after.models.row(key) is none { result }
 
-  model = model_at(viewer, after, key) else return true
+  model = viewer.find_model(after, key) else return true
   was = earlier_version(viewer, before.models.get(key), model)
   not model.fits.keeps(number)
     or number > was.fits.latest
@@ -65,13 +63,11 @@ fn stays(viewer: Viewer, before: State, after: State, key: (Text, Text), number:
 pub inline fn only_kept_fits_are_stored(viewer: Viewer, before: State, after: State) -> Bool {
   added_are_kept = after.spare_fits.all_changes(before.spare_fits, ((team, id, number), _, row) => {
     fit = viewer.open(row else return true)
-    model = model_at(viewer, after, (team, id)) else return false
+    model = viewer.find_model(after, (team, id)) else return false
     fit.number == number and model.fits.keeps(number)
   })
 
-  added_are_kept and after.models.all_changes(before.models, ((team, id), old_row, row) => {
-    model = viewer.open(row else return true)
-    was = earlier_version(viewer, old_row, model)
+  added_are_kept and model_changes.all(viewer, before, after, ((team, id), was, model) => {
     has_no_dropped_fit(after, team, id, was.fits, model.fits)
   })
 }
@@ -93,9 +89,7 @@ fn has_no_dropped_fit(state: State, team: Str, id: Str, was: FitNumbers, now: Fi
 // A change that pins or unpins does nothing else to the model, so no upload, refit or withdrawal
 // can move a pin.
 pub inline fn pins_move_alone(viewer: Viewer, before: State, after: State) -> Bool {
-  after.models.all_changes(before.models, (_, old_row, row) => {
-    model = viewer.open(row else return true)
-    was = earlier_version(viewer, old_row, model)
+  model_changes.all(viewer, before, after, (_, was, model) => {
     (model.fits.pins == was.fits.pins and model.fits.is_pinned == was.fits.is_pinned)
       or (model.fits.latest == was.fits.latest and model == Model { ..was, fits: model.fits })
   })
@@ -103,9 +97,7 @@ pub inline fn pins_move_alone(viewer: Viewer, before: State, after: State) -> Bo
 
 // A withdrawal asks for a fit of all that's left, and the model is fitting until it has one.
 pub inline fn withdrawals_are_refitted(viewer: Viewer, before: State, after: State) -> Bool {
-  after.models.all_changes(before.models, (_, old_row, row) => {
-    model = viewer.open(row else return true)
-    was = earlier_version(viewer, old_row, model)
+  model_changes.all(viewer, before, after, (_, was, model) => {
     has_new_fit = model.fits.latest != was.fits.latest
     if model.withdrawn_count != was.withdrawn_count {
       model.has_new_withdrawal and model.requested_count == model.sample_count and not has_new_fit
@@ -118,9 +110,7 @@ pub inline fn withdrawals_are_refitted(viewer: Viewer, before: State, after: Sta
 // A change that sets the floor does nothing else to the model. So no upload, refit or withdrawal
 // can move a floor, and a floor can't ask for samples that are held back.
 pub inline fn floors_move_alone(viewer: Viewer, before: State, after: State) -> Bool {
-  after.models.all_changes(before.models, (_, old_row, row) => {
-    model = viewer.open(row else return true)
-    was = earlier_version(viewer, old_row, model)
+  model_changes.all(viewer, before, after, (_, was, model) => {
     model.floor == was.floor
       or model == Model { ..was, floor: model.floor, has_new_floor: model.has_new_floor }
   })
@@ -128,9 +118,7 @@ pub inline fn floors_move_alone(viewer: Viewer, before: State, after: State) -> 
 
 // A model that has a fit is fitting from when its floor changes until it gets another.
 pub inline fn floors_are_fitted(viewer: Viewer, before: State, after: State) -> Bool {
-  after.models.all_changes(before.models, (_, old_row, row) => {
-    model = viewer.open(row else return true)
-    was = earlier_version(viewer, old_row, model)
+  model_changes.all(viewer, before, after, (_, was, model) => {
     needs_fit = was.has_new_floor or (model.floor != was.floor and model.fits.latest > 0)
     model.fits.latest != was.fits.latest or model.has_new_floor == needs_fit
   })
@@ -139,9 +127,7 @@ pub inline fn floors_are_fitted(viewer: Viewer, before: State, after: State) -> 
 // A new fit follows a withdrawal or a new floor, or has more samples than the last, and its table
 // has counted each of them once.
 pub inline fn fits_are_complete(viewer: Viewer, before: State, after: State) -> Bool {
-  after.models.all_changes(before.models, (key, old_row, row) => {
-    model = viewer.open(row else return true)
-    was = earlier_version(viewer, old_row, model)
+  model_changes.all(viewer, before, after, (key, was, model) => {
     if model.fits.latest == was.fits.latest { return true }
     stored = fit_at(viewer, after, key, model.fits.latest) else return false
     fit = viewer.open(stored)
