@@ -4,6 +4,7 @@
 part proofs/fit_rules
 
 import server/private_rows { Private }
+import server/saved_state { Tx }
 import ./access { Viewer }
 import ./fit_numbers { FitNumbers }
 import ./millionths { one }
@@ -11,9 +12,43 @@ import ./model { Fit, Model }
 import ./model_changes { earlier_version }
 import ./state { State }
 
+pub inline fn enforce(viewer: Viewer, before: State, after: State, edit tx: Tx) {
+  refits_after_withdrawal = tx.keeps_rule(
+    "a withdrawal starts a refit of what's left",
+    withdrawals_are_refitted(viewer, before, after),
+  )
+  proved require refits_after_withdrawal
+
+  moves_pin_alone =
+    tx.keeps_rule("a pin changes only by itself", pins_move_alone(viewer, before, after))
+  proved require moves_pin_alone
+
+  moves_floor_alone =
+    tx.keeps_rule("a floor changes only by itself", floors_move_alone(viewer, before, after))
+  proved require moves_floor_alone
+
+  refits_after_floor =
+    tx.keeps_rule("a new floor starts a fit", floors_are_fitted(viewer, before, after))
+  proved require refits_after_floor
+
+  agrees_with_fit =
+    tx.keeps_rule("a model agrees with its fit", fits_match_models(viewer, before, after))
+  proved require agrees_with_fit
+
+  leaves_kept_fits =
+    tx.keeps_rule("a fit stays the same while it's kept", kept_fits_stay(viewer, before, after))
+  proved require leaves_kept_fits
+
+  stores_only_kept_fits =
+    tx.keeps_rule("only kept fits are stored", only_kept_fits_are_stored(viewer, before, after))
+  proved require stores_only_kept_fits
+
+  tx.guard_rule("a fit counts each sample once", fits_are_complete(viewer, before, after))
+}
+
 // A model's `fitted_count` is its latest fit's count, and the fit in memory is the one in use. A
 // new fit began after the model's last withdrawal, and leaves it fitting if it has another floor.
-pub inline fn fits_match_models(viewer: Viewer, before: State, after: State) -> Bool {
+inline fn fits_match_models(viewer: Viewer, before: State, after: State) -> Bool {
   models_match = model_changes.all(viewer, before, after, (key, was, model) => {
     counts_match = if model.fits.latest == was.fits.latest {
       model.fitted_count == was.fitted_count
@@ -38,7 +73,7 @@ fn uses_right_fit(viewer: Viewer, state: State, key: (Text, Text)) -> Bool {
 }
 
 // A fit may move between the two tables, but its number finds the same fit while it's kept.
-pub inline fn kept_fits_stay(viewer: Viewer, before: State, after: State) -> Bool {
+inline fn kept_fits_stay(viewer: Viewer, before: State, after: State) -> Bool {
   used_ones_stay = after.fits.all_changes(before.fits, (key, old_row, row) => {
     (old_row is not some(left) or stays(viewer, before, after, key, viewer.open(left).number))
       and (row is not some(came) or stays(viewer, before, after, key, viewer.open(came).number))
@@ -60,7 +95,7 @@ fn stays(viewer: Viewer, before: State, after: State, key: (Text, Text), number:
 }
 
 // A spare is saved under its own number and only if it's kept, and is removed when it's dropped.
-pub inline fn only_kept_fits_are_stored(viewer: Viewer, before: State, after: State) -> Bool {
+inline fn only_kept_fits_are_stored(viewer: Viewer, before: State, after: State) -> Bool {
   added_are_kept = after.spare_fits.all_changes(before.spare_fits, ((team, id, number), _, row) => {
     fit = viewer.open(row else return true)
     model = viewer.find_model(after, (team, id)) else return false
@@ -88,7 +123,7 @@ fn has_no_dropped_fit(state: State, team: Str, id: Str, was: FitNumbers, now: Fi
 
 // A change that pins or unpins does nothing else to the model, so no upload, refit or withdrawal
 // can move a pin.
-pub inline fn pins_move_alone(viewer: Viewer, before: State, after: State) -> Bool {
+inline fn pins_move_alone(viewer: Viewer, before: State, after: State) -> Bool {
   model_changes.all(viewer, before, after, (_, was, model) => {
     (model.fits.pins == was.fits.pins and model.fits.is_pinned == was.fits.is_pinned)
       or (model.fits.latest == was.fits.latest and model == Model { ..was, fits: model.fits })
@@ -96,7 +131,7 @@ pub inline fn pins_move_alone(viewer: Viewer, before: State, after: State) -> Bo
 }
 
 // A withdrawal asks for a fit of all that's left, and the model is fitting until it has one.
-pub inline fn withdrawals_are_refitted(viewer: Viewer, before: State, after: State) -> Bool {
+inline fn withdrawals_are_refitted(viewer: Viewer, before: State, after: State) -> Bool {
   model_changes.all(viewer, before, after, (_, was, model) => {
     has_new_fit = model.fits.latest != was.fits.latest
     if model.withdrawn_count != was.withdrawn_count {
@@ -109,7 +144,7 @@ pub inline fn withdrawals_are_refitted(viewer: Viewer, before: State, after: Sta
 
 // A change that sets the floor does nothing else to the model. So no upload, refit or withdrawal
 // can move a floor, and a floor can't ask for samples that are held back.
-pub inline fn floors_move_alone(viewer: Viewer, before: State, after: State) -> Bool {
+inline fn floors_move_alone(viewer: Viewer, before: State, after: State) -> Bool {
   model_changes.all(viewer, before, after, (_, was, model) => {
     model.floor == was.floor
       or model == Model { ..was, floor: model.floor, has_new_floor: model.has_new_floor }
@@ -117,7 +152,7 @@ pub inline fn floors_move_alone(viewer: Viewer, before: State, after: State) -> 
 }
 
 // A model that has a fit is fitting from when its floor changes until it gets another.
-pub inline fn floors_are_fitted(viewer: Viewer, before: State, after: State) -> Bool {
+inline fn floors_are_fitted(viewer: Viewer, before: State, after: State) -> Bool {
   model_changes.all(viewer, before, after, (_, was, model) => {
     needs_fit = was.has_new_floor or (model.floor != was.floor and model.fits.latest > 0)
     model.fits.latest != was.fits.latest or model.has_new_floor == needs_fit
@@ -126,7 +161,7 @@ pub inline fn floors_are_fitted(viewer: Viewer, before: State, after: State) -> 
 
 // A new fit follows a withdrawal or a new floor, or has more samples than the last, and its table
 // has counted each of them once.
-pub inline fn fits_are_complete(viewer: Viewer, before: State, after: State) -> Bool {
+inline fn fits_are_complete(viewer: Viewer, before: State, after: State) -> Bool {
   model_changes.all(viewer, before, after, (key, was, model) => {
     if model.fits.latest == was.fits.latest { return true }
     stored = fit_at(viewer, after, key, model.fits.latest) else return false

@@ -2,7 +2,7 @@
 //
 // What must never happen, and what stops it:
 // - A map is wrong, or pooling loses a sample. See the claims in isotonic.stet and pooling.stet.
-// - A fit misses or repeats a sample. `State.rules` keeps the counts right, by counts.stet.
+// - A fit misses or repeats a sample. `State.rules` keeps the counts right, by sample_rules.stet.
 // - A reliability table miscounts. See the claims in reliability.stet.
 // - Probabilities don't add up, or the remainder goes astray. See the claims in renormalize.stet.
 // - A probability is under its floor, or a floor reorders classes. See renormalize.stet's claims.
@@ -10,15 +10,15 @@
 // - A floor is lost, or a ready model's latest fit lacks it. See fit_rules.stet.
 // - A kept fit changes, or a dropped one stays. `State.rules` refuses that, by fit_rules.stet.
 // - A pinned fit is dropped, or stops answering. See fit_rules.stet, and fit_numbers.stet's claims.
-// - A withdrawn batch stays, or reaches a later fit. `State.rules` refuses both.
+// - A withdrawn batch stays, or reaches a later fit. See sample_rules.stet and fit_rules.stet.
 // - A refit is lost. refits.stet saves it as a job, in the change that asks for it.
 // - A failing fit looks like a slow one. See failures.stet.
 // - A huge refit holds up another team's. workers.stet does fits in pieces, which take turns.
 // - A misplaced option is ignored. Every request goes through options.stet, which refuses it.
 // - A team reads another's data. Rows are Private, and the claim below limits who can open them.
-// - A team changes another's data. `State.rules` refuses that, whichever route tries.
-// - A deleted model's samples stay. `State.rules` keeps it listed until cleanup.stet is done.
-// - Deleted samples pile up past the quota. `State.rules` makes an upload remove as many as it
+// - A team changes another's data. `State.rules` refuses that, by team_rules.stet.
+// - A deleted model's samples stay. deletion_rules.stet keeps it listed until cleanup.stet is done.
+// - Deleted samples pile up past the quota. sample_rules.stet makes an upload remove as many as it
 //   adds.
 
 import cores

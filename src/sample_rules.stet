@@ -2,14 +2,44 @@
 // change, by the viewer's team. Together they keep each class's columns a chain of the model's
 // `sample_count` samples, with no overlap, and gaps only where a batch was withdrawn. That chain is
 // what a fit reads.
+import server/saved_state { Tx }
 import ./access { Viewer }
 import ./model { scores_in }
 import ./model_changes { earlier_version }
 import ./state { State }
 
+pub inline fn enforce(viewer: Viewer, before: State, after: State, edit tx: Tx) {
+  stores_each_sample =
+    tx.keeps_rule("each class stores each sample", samples_are_stored(viewer, before, after))
+  proved require stores_each_sample
+
+  counts_each_sample =
+    tx.keeps_rule("each stored sample is counted once", columns_are_counted(viewer, before, after))
+  proved require counts_each_sample
+
+  withdraws_whole_batch = tx.keeps_rule(
+    "a sample lasts until its batch is withdrawn or its model deleted",
+    withdrawals_are_whole(viewer, before, after),
+  )
+  proved require withdraws_whole_batch
+
+  charges_each_score =
+    tx.keeps_rule("each score counts toward the quota", scores_are_charged(viewer, before, after))
+  proved require charges_each_score
+
+  requests_whole_batches =
+    tx.keeps_rule("a refit is of whole batches", requests_are_whole(viewer, before, after))
+  proved require requests_whole_batches
+
+  tx.guard_rule(
+    "a team stores no more while it has deleted samples",
+    deleted_samples_go_first(viewer, before, after),
+  )
+}
+
 // A model keeps its classes, and its samples unless they're withdrawn, and when it gains samples,
 // every class gets a column.
-pub inline fn samples_are_stored(viewer: Viewer, before: State, after: State) -> Bool {
+inline fn samples_are_stored(viewer: Viewer, before: State, after: State) -> Bool {
   model_changes.all(viewer, before, after, ((team, id), was, model) => {
     if model.class_count != was.class_count
         or model.uploaded_count() < was.uploaded_count()
@@ -24,7 +54,7 @@ pub inline fn samples_are_stored(viewer: Viewer, before: State, after: State) ->
 }
 
 // A new column begins where the model's samples ended, and has just those that it gained.
-pub inline fn columns_are_counted(viewer: Viewer, before: State, after: State) -> Bool {
+inline fn columns_are_counted(viewer: Viewer, before: State, after: State) -> Bool {
   after.columns.all_changes(before.columns, ((team, id, class, first), _, row) => {
     size = viewer.open(row else return true).observations.size
     model = viewer.find_model(after, (team, id)) else return false
@@ -38,7 +68,7 @@ pub inline fn columns_are_counted(viewer: Viewer, before: State, after: State) -
 
 // A model loses columns only in a withdrawal, which takes one batch from every class, and counts
 // just that batch's samples as withdrawn.
-pub inline fn withdrawals_are_whole(viewer: Viewer, before: State, after: State) -> Bool {
+inline fn withdrawals_are_whole(viewer: Viewer, before: State, after: State) -> Bool {
   takes_one_batch = model_changes.all(viewer, before, after, ((team, id), was, model) => {
     model.withdrawn_count == was.withdrawn_count
       or (model.uploaded_count() == was.uploaded_count()
@@ -61,7 +91,7 @@ pub inline fn withdrawals_are_whole(viewer: Viewer, before: State, after: State)
 }
 
 // A withdrawal gives back no more than its batch was charged.
-pub inline fn scores_are_charged(viewer: Viewer, before: State, after: State) -> Bool {
+inline fn scores_are_charged(viewer: Viewer, before: State, after: State) -> Bool {
   model_changes.all(viewer, before, after, (_, was, model) => {
     withdrawn = model.withdrawn_count - was.withdrawn_count
     if withdrawn > 0 {
@@ -82,13 +112,13 @@ fn score_count(sample_count: Int, class_count: Int) -> i128 {
 
 // The quota leaves out deleted models. So that it still bounds the disk, a team's columns may only
 // grow once those models' samples are gone.
-pub inline fn deleted_samples_go_first(viewer: Viewer, before: State, after: State) -> Bool {
+inline fn deleted_samples_go_first(viewer: Viewer, before: State, after: State) -> Bool {
   after.deleted_models.count_under(viewer.team()) == 0
     or after.columns.total_change(before.columns, stored => viewer.open(stored).quota_used()) <= 0
 }
 
 // A refit is asked of all the samples so far, so it ends where a batch does.
-pub inline fn requests_are_whole(viewer: Viewer, before: State, after: State) -> Bool {
+inline fn requests_are_whole(viewer: Viewer, before: State, after: State) -> Bool {
   model_changes.all(viewer, before, after, (_, was, model) => {
     model.requested_count == was.requested_count or model.requested_count == model.sample_count
   })
