@@ -158,8 +158,10 @@ fn withdraw(caller: SignedIn<Text>, request: Request, id: Str, batch: Str) -> Re
     size = column_size(state, viewer, id, 0, number - 1) else fail no_batch()
     refits.hurry_if_fitting(edit tx, model)
     refits.edit_with_job(edit tx, id, edit model, it => it.withdraw_batch(size))
-    remove_columns(edit state, viewer, id, model.class_count, number - 1, size)
+
+    // These two are saved together, but the proof of the store's rules is only found in this order.
     state.models.put(viewer.key(id), viewer.own(model))
+    remove_columns(edit state, viewer, id, model.class_count, number - 1, size)
     http.empty(204)
   })
 }

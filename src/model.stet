@@ -120,6 +120,8 @@ pub fn Model.withdraw_batch(edit self, size: Size) {
       and old @quota_used - @quota_used == scores_in(max(size, 100), @class_count)
   }
 
+  claim identical(@fits, old @fits) and @fitted_count == old @fitted_count
+
   if size == @sample_count {
     fail error.conflict("a model's only batch can't be withdrawn", code: "last_batch")
   }

@@ -71,7 +71,8 @@ pub State is saved_state.Stored {
   keeps_jobs = true
 
   // Each subject's module lists its rules. All are checked on every write, and those with a
-  // `proved require` are proved too. If a change breaks several, the first gives its reply.
+  // `proved require` are proved too. The proof has to see inside their checks, which is why those
+  // are `inline`. If a change breaks several rules, the first gives its reply.
   fn rules(before: State, after: State, edit tx: Tx) {
     // A new table won't compile until it's listed here.
     State { models: _, columns: _, fits: _, spare_fits: _, deleted_models: _ } = after
@@ -80,8 +81,8 @@ pub State is saved_state.Stored {
     deletion_rules.enforce(before, after, edit tx)
     team_rules.enforce_limits(after, edit tx)
 
-    // Without a `proved require` of its own, this function would have to prove the modules' for any
-    // two States. With one, it passes them all on, to be proved of each route and job.
+    // This follows from the team's rules. It's here because only a function that has a
+    // `proved require` of its own passes the modules' on, to be proved of each route and job.
     if not tx.skips_proof {
       proved require are_own_rows
     }
