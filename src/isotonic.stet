@@ -47,8 +47,9 @@ proof fn rounding_keeps_order(lower: Pool, lower_value: Int, upper: Pool, upper_
   require millionths.is_nearest(upper_value, upper.positives, upper.weight)
   claim lower_value <= upper_value
 
-  // Over a common denominator, the lower value less a half is at most its rate...
   spec both = lower.weight * upper.weight
+
+  // Over a common denominator, the lower value less a half is at most its rate...
   prove (2 * lower_value - 1) * both <= 2_000_000 * lower.positives * upper.weight
 
   // ...and the upper rate is under its value plus a half.

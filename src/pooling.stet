@@ -185,6 +185,8 @@ fn merge_violators(ties: [Pool], observations: ProofOnly<List<Observation>>) -> 
       invariant counts_its_range(next, observations) and cannot_be_split(next, observations)
       invariant (pools.first() else next).lowest == ties[0].lowest
       invariant pools.is_empty() or pools[pools.size - 1].highest < next.lowest
+
+      // No sample lies between the last pool and the next.
       invariant pools.is_empty()
         or weight_in(observations, pools[pools.size - 1].highest + 1, next.lowest - 1) == 0
 

@@ -75,7 +75,7 @@ proof fn first_pools_agree(a: [Pool], b: [Pool], observations: [Observation], co
 
     // The next two pools begin at the same score, and neither is longer than the other.
     begins_at_next_score(b, observations, at, a[at].lowest)
-    begins_at_next_score(a, observations, at, b[at].lowest)
+    begins_at_next_score(a, observations, at, b[at].lowest)  // the same, with a and b swapped
     no_pool_is_longer(a, observations, at, b[at])
     no_pool_is_longer(b, observations, at, a[at])
   }
